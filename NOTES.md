@@ -1,0 +1,23 @@
+# Notes
+
+## Open questions about the spec
+- **Which weekly limit governs the week of a birthday?** The stricter of the two, for the whole
+  week, since the looser one would otherwise reach back to days before the birthday. Daily limits
+  and curfews change on the birthday itself.
+- **When is a 29 February birthday in other years?** On 1 March, the later of the two choices.
+- **What is a school week?** One with at least one school day. Some laws ask for more days than
+  that, so this is the stricter reading.
+- **What if two shifts overlap?** Nobody can be in two places, so the shared minutes count once
+  toward the limits, and are a violation of the shift that starts later.
+- **What about the nights when the clocks change?** The spec has no time zones, so times are as on
+  the wall clock and every date has 24 hours. If local limits allow work during the change itself,
+  a shift that spans it is counted an hour too long or too short.
+
+## Rules that must always hold
+1. Minutes from all of a teenager's employers count toward the same limits.
+2. The evening curfew depends on whether the next day is a school day.
+3. Looser limits never start before the birthday.
+4. Accepting all the suggested trims leaves no violation, and a trim never adds or moves work.
+5. A minute of a shift is marked if it breaks a limit, and only then.
+6. Taking on the extra work that a day is said to hold breaks no limit.
+7. A date that the school's calendar doesn't cover is never taken for a day off.
