@@ -1,0 +1,57 @@
+// A school's calendar, which says whether a date is a school day.
+import time { Date }
+import ./clock { ClockTime }
+
+pub type Weekday = monday | tuesday | wednesday | thursday | friday | saturday | sunday
+
+// The dates from `first` to `last`, including both.
+pub data Dates { first: Date, last: Date } where first <= last, "`last` is before `first`"
+
+pub fn Dates.has(self, date: Date) -> Bool { @first <= date <= @last }
+
+pub data ClassHours { start: ClockTime, end: ClockTime }
+  where start.minutes < end.minutes <= clock.minutes_per_day, "must end after it starts, by 24:00"
+
+pub data Calendar {
+  covers: Dates,  // The dates that the school has announced, including its vacations.
+  terms: List<Dates>,
+  weekdays: List<Weekday> = [:monday, :tuesday, :wednesday, :thursday, :friday],
+  breaks: List<Dates> = [],
+  holidays: List<Date> = [],
+  extra_days: List<Date> = [],  // School days whatever the rest says, such as make-up days.
+  class_hours: ClassHours? = none,
+}
+
+// Returns none if the calendar doesn't cover the date.
+pub fn Calendar.is_school_day(self, date: Date) -> Bool? {
+  claim (result is none) == not @covers.has(date)
+
+  if not @covers.has(date) { return none }
+  if @extra_days.has(date) { return true }
+  if @holidays.has(date) or @breaks.any(dates => dates.has(date)) { return false }
+  @weekdays.has(Weekday.all[date.weekday() - 1]) and @terms.any(term => term.has(date))
+}
+
+// Returns none if the answer depends on a date that the calendar doesn't cover.
+pub fn Calendar.has_school_in(self, week: [Date]) -> Bool? {
+  claim (result == true) == week.any(date => @is_school_day(date) == true)
+  claim (result == false) == week.all(date => @is_school_day(date) == false)
+
+  if week.any(date => @is_school_day(date) == true) { return true }
+  if week.all(date => @covers.has(date)) { false } else { none }
+}
+
+// Returns the seven dates of the week that `date` is in, or none at the very ends of Date's range.
+pub fn week_of(date: Date, starts_on: Weekday) -> List<Date>? {
+  claim if result is some(week) {
+    week.size == 7 and week.has(date) and week[0].weekday() == Int(starts_on) + 1
+  }
+
+  claim if result is some(week) {
+    every i, day in week { day.day_number() == week[0].day_number() + i }
+  }
+
+  days_into_week = (date.weekday() - 1 - Int(starts_on)).floor_mod(7)
+  first = try date.plus_days(-days_into_week)
+  first.through(try first.plus_days(6))
+}
