@@ -1,0 +1,80 @@
+// One person's work in order of time, with each minute in it once, whoever the employer is.
+import ./clock { Span, span_between }
+
+// Some of a shift, which is given by its position in the caller's list.
+pub data Part { shift: Size, span: Span }
+
+pub spec fn minutes_of(span: Span, from: Int, to: Int) -> Int {
+  max(0, min(span.end, to) - max(span.start, from))
+}
+
+// The minutes of work from `from` up to `to`.
+pub spec fn worked(parts: [Part], from: Int, to: Int) -> Int {
+  parts.sum(part => minutes_of(part.span, from, to))
+}
+
+pub spec fn are_in_order(parts: [Part]) -> Bool {
+  every j in 0..parts.size {
+    every i in 0..j { parts[i].span.end <= parts[j].span.start }
+  }
+}
+
+pub spec fn are_apart(parts: [Part]) -> Bool {
+  every j in 0..parts.size {
+    every i in 0..j { not parts[i].span.overlaps(parts[j].span) }
+  }
+}
+
+pub spec fn is_part_of(part: Part, wholes: [Part]) -> Bool {
+  any whole in wholes { whole.shift == part.shift and whole.span.contains(part.span) }
+}
+
+pub type Timeline { pub readonly parts: List<Part> }
+  claim are_in_order(@parts)
+
+pub data Merged { timeline: Timeline, overlaps: List<Part> }
+
+// Where shifts overlap, the one that starts first keeps the minutes, or on a tie the one that's
+// listed first. The others' minutes go in `overlaps`.
+pub fn merge(shifts: [Part]) -> Merged {
+  claim result.overlaps.is_empty() == are_apart(shifts)
+  claim every part in result.timeline.parts { is_part_of(part, shifts) }
+  claim if are_apart(shifts) { is_permutation(result.timeline.parts, shifts) }
+
+  // No minute of any shift is lost.
+  claim every minute: Int {
+    result.timeline.parts.any(part => part.span.has(minute))
+      == shifts.any(shift => shift.span.has(minute))
+  }
+
+  sorted = shifts.sorted_by(shift => shift.span.start)
+  var parts = List<Part>(), overlaps = List<Part>()
+  for at, whole in sorted {
+    invariant are_in_order(parts)
+    invariant every part in parts { is_part_of(part, shifts) }
+    invariant overlaps.is_empty() == are_apart(sorted[..at])
+    invariant if overlaps.is_empty() { parts == sorted[..at] }
+    invariant if parts.last() is some(last) {
+      (any done in sorted[..at] { done.span.end == last.span.end })
+        and every done in sorted[..at] { done.span.end <= last.span.end }
+    } else {
+      at == 0
+    }
+
+    invariant every minute: Int {
+      parts.any(part => part.span.has(minute)) == sorted[..at].any(done => done.span.has(minute))
+    }
+
+    Part { shift, span } = whole
+    busy_until = if parts.last() is some(last) { last.span.end } else { span.start }
+    if span_between(span.start, min(span.end, busy_until)) is some(shared) {
+      overlaps.push(Part { shift, span: shared })
+    }
+
+    if span_between(max(span.start, busy_until), span.end) is some(rest) {
+      parts.push(Part { shift, span: rest })
+    }
+  }
+
+  Merged { timeline: Timeline { parts }, overlaps }
+}
