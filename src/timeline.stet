@@ -78,3 +78,48 @@ pub fn merge(shifts: [Part]) -> Merged {
 
   Merged { timeline: Timeline { parts }, overlaps }
 }
+
+// Returns the parts that have a minute in the window.
+pub fn Timeline.touching(self, window: Span) -> [Part] {
+  claim are_in_order(result) and every part in result { part.span.overlaps(window) }
+  claim every from: Int, to: Int {
+    if window.start <= from and to <= window.end {
+      worked(result, from, to) == worked(@parts, from, to)
+    }
+  }
+
+  first = @parts.partition_point(part => part.span.end <= window.start)
+  rest = @parts[first..]
+  rest[..rest.partition_point(part => part.span.start < window.end)]
+}
+
+pub fn Timeline.minutes_in(self, window: Span) -> Int {
+  claim result == worked(@parts, window.start, window.end)
+
+  @touching(window).sum(part => min(part.span.end, window.end) - max(part.span.start, window.start))
+}
+
+// Returns the rest of the window from the first minute of work that's over the allowance, or none
+// if the work in the window is within it.
+pub fn Timeline.excess(self, window: Span, allowance: Size) -> Span? {
+  claim (result is none) == (worked(@parts, window.start, window.end) <= allowance)
+  claim if result is some(tail) {
+    window.start <= tail.start
+      and tail.end == window.end
+      and worked(@parts, window.start, tail.start) == allowance
+      and worked(@parts, window.start, tail.start + 1) > allowance
+  }
+
+  parts = @touching(window)
+  var left = allowance
+  for at, part in parts {
+    invariant left == allowance - worked(parts[..at], window.start, window.end)
+
+    start = max(part.span.start, window.start)
+    minutes = min(part.span.end, window.end) - start
+    if minutes > left { return Span { start: start + left, end: window.end } }
+    left -= minutes
+  }
+
+  none
+}

@@ -13,3 +13,18 @@ test "shared minutes stay with the shift that starts first, or is listed first" 
   expect merged.timeline.parts == [part(1, 0, 100), part(0, 100, 120)]
   expect merged.overlaps == [part(3, 0, 5), part(2, 10, 20), part(0, 50, 100)]
 }
+
+fn two_jobs() -> Timeline { merge([part(0, 0, 60), part(1, 100, 160)]).timeline }
+
+test "only the minutes inside a window count" {
+  expect two_jobs().minutes_in(Span { start: 50, end: 110 }) == 20
+  expect two_jobs().minutes_in(Span { start: 60, end: 100 }) == 0
+}
+
+test "the excess begins at the first minute over the allowance" {
+  window = Span { start: 30, end: 200 }
+  expect two_jobs().excess(window, 90) is none
+  expect two_jobs().excess(window, 89) == Span { start: 159, end: 200 }
+  expect two_jobs().excess(window, 30) == Span { start: 100, end: 200 }
+  expect two_jobs().excess(window, 0) == window
+}
