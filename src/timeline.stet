@@ -1,42 +1,43 @@
 // One person's work in order of time, with each minute in it once, whoever the employer is.
 import ./clock { Span, span_between }
 
-// Some of a shift, which is given by its position in the caller's list.
-pub data Part { shift: Size, span: Span }
+// A shift for any employer, or a part of one. `id` is the caller's own number for the shift, such
+// as its row, and every part of it has the same one.
+pub data Shift { id: Size, span: Span }
 
 pub spec fn minutes_of(span: Span, from: Int, to: Int) -> Int {
   max(0, min(span.end, to) - max(span.start, from))
 }
 
 // The minutes of work from `from` up to `to`.
-pub spec fn worked(parts: [Part], from: Int, to: Int) -> Int {
+pub spec fn worked(parts: [Shift], from: Int, to: Int) -> Int {
   parts.sum(part => minutes_of(part.span, from, to))
 }
 
-pub spec fn are_in_order(parts: [Part]) -> Bool {
+pub spec fn are_in_order(parts: [Shift]) -> Bool {
   every j in 0..parts.size {
     every i in 0..j { parts[i].span.end <= parts[j].span.start }
   }
 }
 
-pub spec fn are_apart(parts: [Part]) -> Bool {
+pub spec fn are_apart(parts: [Shift]) -> Bool {
   every j in 0..parts.size {
     every i in 0..j { not parts[i].span.overlaps(parts[j].span) }
   }
 }
 
-pub spec fn is_part_of(part: Part, wholes: [Part]) -> Bool {
-  any whole in wholes { whole.shift == part.shift and whole.span.contains(part.span) }
+pub spec fn is_part_of(part: Shift, wholes: [Shift]) -> Bool {
+  any whole in wholes { whole.id == part.id and whole.span.contains(part.span) }
 }
 
-pub type Timeline { pub readonly parts: List<Part> }
+pub type Timeline { pub readonly parts: List<Shift> }
   claim are_in_order(@parts)
 
-pub data Merged { timeline: Timeline, overlaps: List<Part> }
+pub data Merged { timeline: Timeline, overlaps: List<Shift> }
 
 // Where shifts overlap, the one that starts first keeps the minutes, or on a tie the one that's
 // listed first. The others' minutes go in `overlaps`.
-pub fn merge(shifts: [Part]) -> Merged {
+pub fn merge(shifts: [Shift]) -> Merged {
   claim result.overlaps.is_empty() == are_apart(shifts)
   claim every part in result.timeline.parts { is_part_of(part, shifts) }
   claim if are_apart(shifts) { is_permutation(result.timeline.parts, shifts) }
@@ -48,7 +49,7 @@ pub fn merge(shifts: [Part]) -> Merged {
   }
 
   sorted = shifts.sorted_by(shift => shift.span.start)
-  var parts = List<Part>(), overlaps = List<Part>()
+  var parts = List<Shift>(), overlaps = List<Shift>()
   for at, whole in sorted {
     invariant are_in_order(parts)
     invariant every part in parts { is_part_of(part, shifts) }
@@ -65,14 +66,14 @@ pub fn merge(shifts: [Part]) -> Merged {
       parts.any(part => part.span.has(minute)) == sorted[..at].any(done => done.span.has(minute))
     }
 
-    Part { shift, span } = whole
+    Shift { id, span } = whole
     busy_until = if parts.last() is some(last) { last.span.end } else { span.start }
     if span_between(span.start, min(span.end, busy_until)) is some(shared) {
-      overlaps.push(Part { shift, span: shared })
+      overlaps.push(Shift { id, span: shared })
     }
 
     if span_between(max(span.start, busy_until), span.end) is some(rest) {
-      parts.push(Part { shift, span: rest })
+      parts.push(Shift { id, span: rest })
     }
   }
 
@@ -80,7 +81,7 @@ pub fn merge(shifts: [Part]) -> Merged {
 }
 
 // Returns the parts that have a minute in the window.
-pub fn Timeline.touching(self, window: Span) -> [Part] {
+pub fn Timeline.touching(self, window: Span) -> [Shift] {
   claim are_in_order(result) and every part in result { part.span.overlaps(window) }
   claim every from: Int, to: Int {
     if window.start <= from and to <= window.end {

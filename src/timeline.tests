@@ -1,5 +1,5 @@
-fn part(shift: Size, start: clock.Minute, end: clock.Minute) -> Part {
-  Part { shift, span: Span { start, end } }
+fn part(id: Size, start: clock.Minute, end: clock.Minute) -> Shift {
+  Shift { id, span: Span { start, end } }
 }
 
 test "shifts are put in order, and may touch" {
