@@ -1,0 +1,78 @@
+// The library's front door: the limits on one teenager over a run of dates, and what they say about
+// that teenager's shifts.
+import ./calendar { Dates }
+import ./caps { Cap, Rule, is_within, is_within_all, keeps_to }
+import ./clock { Span }
+import ./law { Law }
+import ./limits { DayLimits, NotCovered, Teen }
+import ./timeline { Shift, are_apart, worked }
+
+pub type Rulebook { pub readonly period: Span, pub readonly days: List<DayLimits>, caps: List<Cap> }
+  claim every shifts: List<Shift> {
+    is_within_all(shifts, @caps) == every day in @days { keeps_to(shifts, day) }
+  }
+
+pub fn Rulebook.new(law: Law, teen: Teen, dates: Dates) -> Rulebook fails NotCovered {
+  claim if succeeds {
+    result.period.start == clock.midnight(dates.first)
+      and result.period.end == clock.whole_day(dates.last).end
+      and result.days.size == dates.first.through(dates.last).size
+  }
+
+  claim if succeeds {
+    every i, date in dates.first.through(dates.last) {
+      result.days[i] == limits.limits_on(law, teen, date)
+    }
+  }
+
+  days = dates.first.through(dates.last).map(date => limits.limits_on(law, teen, date))
+  period = Span { start: clock.midnight(dates.first), end: clock.whole_day(dates.last).end }
+  Rulebook { period, caps: caps.caps_for(days), days }
+}
+
+// No two shifts overlap, and together they keep to the limits of every date.
+pub spec fn Rulebook.allows(self, shifts: [Shift]) -> Bool {
+  are_apart(shifts) and every day in @days { keeps_to(shifts, day) }
+}
+
+// The shift with this id has minutes on a date that the rulebook wasn't made for.
+pub data OutsidePeriod { id: Size }
+
+fn Rulebook.refuse_outside(self, shifts: [Shift]) fails OutsidePeriod {
+  claim succeeds == every shift in shifts { @period.contains(shift.span) }
+
+  if shifts.first_where(shift => not @period.contains(shift.span)) is some(shift) {
+    fail OutsidePeriod { id: shift.id }
+  }
+}
+
+pub data Violation { part: Shift, rule: Rule }
+
+// Marks the parts of shifts that break a rule, in order of time. Every scheduled minute counts
+// toward its day and week, even if it breaks another rule, so one minute may have several marks.
+pub fn Rulebook.check(self, shifts: [Shift]) -> List<Violation> fails OutsidePeriod {
+  claim succeeds == every shift in shifts { @period.contains(shift.span) }
+  claim if succeeds { result.is_empty() == @allows(shifts) }
+
+  @refuse_outside(shifts)
+  merged = timeline.merge(shifts)
+  var violations = merged.overlaps.map(part => Violation { part, rule: :overlap })
+  for at, cap in @caps {
+    invariant violations.is_empty() == (are_apart(shifts) and is_within_all(shifts, @caps[..at]))
+
+    tail = merged.timeline.excess(cap.window, cap.allowance) else continue
+    violations.append(mark(shifts, tail, cap.rule))
+  }
+
+  violations.sort_by(violation => (violation.part.span.start, violation.part.id))
+  violations
+}
+
+fn mark(shifts: [Shift], tail: Span, rule: Rule) -> List<Violation> {
+  claim result.is_empty() == (worked(shifts, tail.start, tail.end) == 0)
+
+  shifts.filter_map(shift => Violation {
+    part: Shift { id: shift.id, span: try shift.span.shared_with(tail) },
+    rule,
+  })
+}

@@ -1,0 +1,73 @@
+import ./samples { at, date, dates, hours, lincoln_high, local_law }
+
+const fourteen = "2012-10-01"
+
+fn rulebook_for(born: Str) -> Rulebook {
+  teen = Teen { born: date(born), school: lincoln_high() }
+  Rulebook(local_law(), teen, dates("2027-01-04", "2027-01-31"))
+}
+
+// Reads a shift in January 2027, written as "11 16:00 19:00".
+fn shift(id: Size, text: Str) -> Shift {
+  [day, start, end] = text.words().list() else panic("not a shift")
+  on = date("2027-01-{day}")
+  Shift { id, span: Span { start: at(start).on(on), end: at(end).on(on) } }
+}
+
+fn numbered(texts: [Str]) -> List<Shift> { List.filled_by(texts.size, id => shift(id, texts[id])) }
+
+fn marks(born: Str, texts: [Str]) -> List<(Shift, Rule)> {
+  rulebook_for(born).check(numbered(texts)).map(violation => (violation.part, violation.rule))
+}
+
+test "work right up to the limits is fine" {
+  expect marks(fourteen, ["11 16:00 19:00", "12 07:00 08:00", "16 13:00 21:00"]).is_empty()
+  expect marks(fourteen, []).is_empty()
+}
+
+test "two jobs share the day's limit, and the later minutes are marked" {
+  expect marks(fourteen, ["11 17:30 19:00", "11 15:00 17:00"])
+    == [(shift(0, "11 18:30 19:00"), :over_daily(hours("3:00")))]
+}
+
+test "the week's limit runs out on the minute" {
+  expect marks(fourteen, ["11 16:00 18:01", "16 09:00 17:00", "17 09:00 17:00"])
+    == [(shift(2, "17 16:59 17:00"), :over_weekly(hours("18:00")))]
+}
+
+test "the same evening shift is late on a school night, and fine before a holiday" {
+  expect marks(fourteen, ["10 17:00 20:00", "17 17:00 20:00"])
+    == [(shift(0, "10 19:00 20:00"), :after_curfew(at("19:00")))]
+}
+
+test "banned minutes still count toward the day" {
+  expect marks(fourteen, ["11 06:00 09:30"]) == [
+    (shift(0, "11 06:00 07:00"), :too_early(at("07:00"))),
+    (shift(0, "11 08:00 09:30"), :in_class),
+    (shift(0, "11 09:00 09:30"), :over_daily(hours("3:00"))),
+  ]
+}
+
+test "a shift may run past midnight, up to a late curfew" {
+  expect marks("2010-10-01", ["15 20:00 25:00"])
+    == [(shift(0, "16 00:30 01:00"), :too_early(at("05:00")))]
+}
+
+test "overlapping minutes count once, and a curfew marks both shifts" {
+  expect marks(fourteen, ["11 17:00 20:00", "11 18:00 19:30"]) == [
+    (shift(1, "11 18:00 19:30"), :overlap),
+    (shift(0, "11 19:00 20:00"), :after_curfew(at("19:00"))),
+    (shift(1, "11 19:00 19:30"), :after_curfew(at("19:00"))),
+  ]
+}
+
+test "a shift that's fine on the birthday is marked the day before" {
+  expect marks("2013-01-13", ["12 16:00 18:00", "13 16:00 18:00"])
+    == [(shift(0, "12 16:00 18:00"), :too_young)]
+  expect marks("2011-01-13", ["12 18:00 21:00", "13 18:00 21:00"])
+    == [(shift(0, "12 19:00 21:00"), :after_curfew(at("19:00")))]
+}
+
+test "a shift outside the rulebook's dates is refused, and not passed" {
+  expect marks(fourteen, ["11 16:00 17:00", "31 23:00 24:01"]) fails OutsidePeriod { id: 1 }
+}
