@@ -5,7 +5,7 @@ import ./caps { Cap, Rule, is_within, is_within_all, keeps_to }
 import ./clock { Span }
 import ./law { Law }
 import ./limits { DayLimits, NotCovered, Teen }
-import ./timeline { Shift, are_apart, worked }
+import ./timeline { Shift, are_apart, is_part_of, worked }
 
 pub type Rulebook { pub readonly period: Span, pub readonly days: List<DayLimits>, caps: List<Cap> }
   claim every shifts: List<Shift> {
@@ -75,4 +75,33 @@ fn mark(shifts: [Shift], tail: Span, rule: Rule) -> List<Violation> {
     part: Shift { id: shift.id, span: try shift.span.shared_with(tail) },
     rule,
   })
+}
+
+// Returns the schedule with every suggested trim accepted, in order of time. It keeps as many
+// minutes as the limits allow, and the earliest ones. A shift may be left whole, shortened, split
+// or dropped.
+pub fn Rulebook.trim(self, shifts: [Shift]) -> List<Shift> fails OutsidePeriod {
+  claim succeeds == every shift in shifts { @period.contains(shift.span) }
+  claim if succeeds { @allows(result) }
+  claim if succeeds {
+    every part in result { is_part_of(part, shifts) }
+  }
+
+  claim if succeeds and @allows(shifts) { is_permutation(result, shifts) }
+
+  @refuse_outside(shifts)
+  var work = timeline.merge(shifts).timeline
+  for at, cap in @caps {
+    invariant is_within_all(work.parts, @caps[..at])
+    invariant every part in work.parts { is_part_of(part, shifts) }
+    invariant if @allows(shifts) { is_permutation(work.parts, shifts) }
+
+    work.cut_down(cap.window, cap.allowance)
+  }
+
+  work.parts
+}
+
+pub proof fn trims_leave_no_violation(rulebook: Rulebook, shifts: [Shift]) {
+  claim if rulebook.trim(shifts) returns trimmed { rulebook.check(trimmed).is_empty() }
 }

@@ -71,3 +71,24 @@ test "a shift that's fine on the birthday is marked the day before" {
 test "a shift outside the rulebook's dates is refused, and not passed" {
   expect marks(fourteen, ["11 16:00 17:00", "31 23:00 24:01"]) fails OutsidePeriod { id: 1 }
 }
+
+fn trimmed(born: Str, texts: [Str]) -> List<Shift> { rulebook_for(born).trim(numbered(texts)) }
+
+test "a trim takes the minutes over the limit from the later job" {
+  expect trimmed(fourteen, ["11 17:30 19:00", "11 15:00 17:00"])
+    == [shift(1, "11 15:00 17:00"), shift(0, "11 17:30 18:30")]
+}
+
+test "minutes that one trim cuts are free for the rest of the day and the week" {
+  expect trimmed(fourteen, ["11 13:00 18:00", "16 09:00 17:00", "17 09:00 16:00"])
+    == [shift(0, "11 15:00 18:00"), shift(1, "16 09:00 17:00"), shift(2, "17 09:00 16:00")]
+}
+
+test "a shift is split around classes, and one with nothing left is dropped" {
+  expect trimmed(fourteen, ["11 07:00 16:00", "11 19:00 20:00"])
+    == [shift(0, "11 07:00 08:00"), shift(0, "11 15:00 16:00")]
+}
+
+test "a shift that runs past midnight stays in one piece" {
+  expect trimmed("2010-10-01", ["15 20:00 25:00"]) == [shift(0, "15 20:00 24:30")]
+}

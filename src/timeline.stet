@@ -124,3 +124,45 @@ pub fn Timeline.excess(self, window: Span, allowance: Size) -> Span? {
 
   none
 }
+
+// Cuts a span out of the work, which splits a part in two if the span is in the middle of it.
+pub fn Timeline.remove(edit self, gap: Span) {
+  claim every part in @parts { is_part_of(part, old @parts) }
+  claim every from: Int, to: Int {
+    worked(@parts, from, to)
+      == worked(old @parts, from, to) - worked(old @parts, max(from, gap.start), min(to, gap.end))
+  }
+
+  var kept = List<Shift>()
+  for at, whole in @parts {
+    invariant are_in_order(kept)
+    invariant every part in kept { is_part_of(part, @parts[..at]) }
+    invariant every from: Int, to: Int {
+      worked(kept, from, to)
+        == worked(@parts[..at], from, to)
+          - worked(@parts[..at], max(from, gap.start), min(to, gap.end))
+    }
+
+    Shift { id, span } = whole
+    if span_between(span.start, min(span.end, gap.start)) is some(before) {
+      kept.push(Shift { id, span: before })
+    }
+
+    if span_between(max(span.start, gap.end), span.end) is some(after) {
+      kept.push(Shift { id, span: after })
+    }
+  }
+
+  @parts = kept
+}
+
+// Cuts the latest work in the window, until what's left there is within the allowance.
+pub fn Timeline.cut_down(edit self, window: Span, allowance: Size) {
+  claim worked(@parts, window.start, window.end)
+    == min(allowance, worked(old @parts, window.start, window.end))
+  claim every from: Int, to: Int { worked(@parts, from, to) <= worked(old @parts, from, to) }
+  claim every part in @parts { is_part_of(part, old @parts) }
+  claim if worked(old @parts, window.start, window.end) <= allowance { @parts == old @parts }
+
+  if @excess(window, allowance) is some(tail) { @remove(tail) }
+}
