@@ -5,6 +5,7 @@ import ./caps { Cap, Rule, is_within, is_within_all, keeps_to }
 import ./clock { Span }
 import ./law { Law }
 import ./limits { DayLimits, NotCovered, Teen }
+import ./room { Room, filling_is_safe, fits, is_safe, room_in }
 import ./timeline { Shift, are_apart, is_part_of, worked }
 
 pub type Rulebook { pub readonly period: Span, pub readonly days: List<DayLimits>, caps: List<Cap> }
@@ -104,4 +105,34 @@ pub fn Rulebook.trim(self, shifts: [Shift]) -> List<Shift> fails OutsidePeriod {
 
 pub proof fn trims_leave_no_violation(rulebook: Rulebook, shifts: [Shift]) {
   claim if rulebook.trim(shifts) returns trimmed { rulebook.check(trimmed).is_empty() }
+}
+
+// Returns how much more work each of `days` could hold, beside the shifts as they stand. Pass the
+// shifts outside the period too, since those in its first and last weeks count toward them.
+pub fn Rulebook.room(self, shifts: [Shift]) -> List<Room> {
+  claim result.size == @days.size
+  claim every i, room in result {
+    every span in room.open { clock.whole_day(@days[i].date).contains(span) }
+  }
+
+  claim if are_apart(shifts) {
+    every room in result { is_safe(room, shifts, @caps) }
+  }
+
+  work = timeline.merge(shifts).timeline
+  @days.map(day => room_in(clock.whole_day(day.date), work, @caps))
+}
+
+pub proof fn room_can_be_filled(
+  rulebook: Rulebook,
+  shifts: List<Shift>,
+  room: Room,
+  extra: List<Shift>,
+  together: List<Shift>,
+) {
+  require rulebook.allows(shifts), rulebook.room(shifts).has(room), fits(extra, room)
+  require together == shifts + extra
+  claim rulebook.allows(together)
+
+  filling_is_safe(room, shifts, extra, rulebook.caps)
 }

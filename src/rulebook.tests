@@ -92,3 +92,30 @@ test "a shift is split around classes, and one with nothing left is dropped" {
 test "a shift that runs past midnight stays in one piece" {
   expect trimmed("2010-10-01", ["15 20:00 25:00"]) == [shift(0, "15 20:00 24:30")]
 }
+
+fn room_on(day: Int, born: Str, texts: [Str]) -> Room {
+  rulebook_for(born).room(numbered(texts))[day - 4]
+}
+
+fn spans(texts: [Str]) -> List<Span> { numbered(texts).map(each_shift => each_shift.span) }
+
+test "room is what's left of the day's limit, outside classes, curfew and other shifts" {
+  expect room_on(11, fourteen, ["11 16:00 17:00"])
+    == Room { minutes: 120, open: spans(["11 07:00 08:00", "11 15:00 16:00", "11 17:00 19:00"]) }
+}
+
+test "shifts later in the week take room from earlier days" {
+  expect room_on(11, fourteen, ["15 16:00 17:30", "16 09:00 17:00", "17 09:00 17:00"]).minutes == 30
+}
+
+test "room is no more than the open times hold" {
+  generous = Law { bands: [law.Band { ..samples.from_14(), school_day: hours("6:00") }] }
+  teen = Teen { born: date(fourteen), school: lincoln_high() }
+  expect Rulebook(generous, teen, dates("2027-01-11", "2027-01-11")).room([])[0].minutes == 5 * 60
+}
+
+test "there's no room on a day that's full or over, or for a child" {
+  nothing = Room { minutes: 0, open: [] }
+  expect room_on(11, fourteen, [each("11 16:00 19:00", "11 15:00 19:00")]) == nothing
+  expect room_on(12, "2013-01-13", []) == nothing
+}

@@ -127,7 +127,7 @@ pub fn Timeline.excess(self, window: Span, allowance: Size) -> Span? {
 
 // Cuts a span out of the work, which splits a part in two if the span is in the middle of it.
 pub fn Timeline.remove(edit self, gap: Span) {
-  claim every part in @parts { is_part_of(part, old @parts) }
+  claim every part in @parts { is_part_of(part, old @parts) and not part.span.overlaps(gap) }
   claim every from: Int, to: Int {
     worked(@parts, from, to)
       == worked(old @parts, from, to) - worked(old @parts, max(from, gap.start), min(to, gap.end))
@@ -136,7 +136,10 @@ pub fn Timeline.remove(edit self, gap: Span) {
   var kept = List<Shift>()
   for at, whole in @parts {
     invariant are_in_order(kept)
-    invariant every part in kept { is_part_of(part, @parts[..at]) }
+    invariant every part in kept {
+      is_part_of(part, @parts[..at]) and not part.span.overlaps(gap)
+    }
+
     invariant every from: Int, to: Int {
       worked(kept, from, to)
         == worked(@parts[..at], from, to)
@@ -165,4 +168,23 @@ pub fn Timeline.cut_down(edit self, window: Span, allowance: Size) {
   claim if worked(old @parts, window.start, window.end) <= allowance { @parts == old @parts }
 
   if @excess(window, allowance) is some(tail) { @remove(tail) }
+}
+
+// Returns the times in the window when there's no work, as parts with the id 0.
+pub fn Timeline.gaps_in(self, window: Span) -> Timeline {
+  claim every gap in result.parts {
+    window.contains(gap.span) and worked(@parts, gap.span.start, gap.span.end) == 0
+  }
+
+  var gaps = Timeline { parts: [Shift { id: 0, span: window }] }
+  parts = @touching(window)
+  for at, part in parts {
+    invariant every gap in gaps.parts {
+      window.contains(gap.span) and every done in parts[..at] { not done.span.overlaps(gap.span) }
+    }
+
+    gaps.remove(part.span)
+  }
+
+  gaps
 }
