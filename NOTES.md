@@ -21,3 +21,7 @@
 5. A minute of a shift is marked if it breaks a limit, and only then.
 6. Taking on the extra work that a day is said to hold breaks no limit.
 7. A date that the school's calendar doesn't cover is never taken for a day off.
+
+## Other rules
+- A week has one limit, and every minute in it counts. In the week of the first birthday on which
+  work is allowed, that includes any minutes before the birthday, which are also marked as too young.
