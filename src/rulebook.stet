@@ -49,19 +49,52 @@ fn Rulebook.refuse_outside(self, shifts: [Shift]) fails OutsidePeriod {
 
 pub data Violation { part: Shift, rule: Rule }
 
+spec fn is_marked(violations: [Violation], id: Size, minute: Int, rule: Rule) -> Bool {
+  any found in violations {
+    found.part.id == id and found.part.span.has(minute) and found.rule == rule
+  }
+}
+
+spec fn is_at_work(shifts: [Shift], id: Size, minute: Int) -> Bool {
+  any shift in shifts { shift.id == id and shift.span.has(minute) }
+}
+
+// By the end of this minute, the work in the cap's window is more than it allows.
+spec fn is_over(shifts: [Shift], cap: Cap, minute: Int) -> Bool {
+  cap.window.has(minute) and worked(shifts, cap.window.start, minute + 1) > cap.allowance
+}
+
 // Marks the parts of shifts that break a rule, in order of time. Every scheduled minute counts
 // toward its day and week, even if it breaks another rule, so one minute may have several marks.
 pub fn Rulebook.check(self, shifts: [Shift]) -> List<Violation> fails OutsidePeriod {
   claim succeeds == every shift in shifts { @period.contains(shift.span) }
   claim if succeeds { result.is_empty() == @allows(shifts) }
+  claim if succeeds and are_apart(shifts) {
+    every id: Size, minute: Int, rule: Rule {
+      is_marked(result, id, minute, rule)
+        == (is_at_work(shifts, id, minute)
+          and any cap in @caps { cap.rule == rule and is_over(shifts, cap, minute) })
+    }
+  }
 
   @refuse_outside(shifts)
   merged = timeline.merge(shifts)
   var violations = merged.overlaps.map(part => Violation { part, rule: :overlap })
   for at, cap in @caps {
     invariant violations.is_empty() == (are_apart(shifts) and is_within_all(shifts, @caps[..at]))
+    invariant if are_apart(shifts) {
+      every id: Size, minute: Int, rule: Rule {
+        is_marked(violations, id, minute, rule)
+          == (is_at_work(shifts, id, minute)
+            and any done in @caps[..at] { done.rule == rule and is_over(shifts, done, minute) })
+      }
+    }
 
     tail = merged.timeline.excess(cap.window, cap.allowance) else continue
+    prove if are_apart(shifts) {
+      every minute: Int { tail.has(minute) == is_over(shifts, cap, minute) }
+    }
+
     violations.append(mark(shifts, tail, cap.rule))
   }
 
@@ -71,6 +104,10 @@ pub fn Rulebook.check(self, shifts: [Shift]) -> List<Violation> fails OutsidePer
 
 fn mark(shifts: [Shift], tail: Span, rule: Rule) -> List<Violation> {
   claim result.is_empty() == (worked(shifts, tail.start, tail.end) == 0)
+  claim every id: Size, minute: Int, other: Rule {
+    is_marked(result, id, minute, other)
+      == (is_at_work(shifts, id, minute) and other == rule and tail.has(minute))
+  }
 
   shifts.filter_map(shift => Violation {
     part: Shift { id: shift.id, span: try shift.span.shared_with(tail) },
