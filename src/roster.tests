@@ -1,0 +1,26 @@
+const setup: Str = embed "../example/setup.json"
+
+fn complaint(right: Str, wrong: Str) -> Text {
+  _ = Roster.parse(setup.replace(right, wrong)) catch e { return e.message }
+  "accepted"
+}
+
+test "a name is found whatever its case" {
+  expect Roster.parse(setup).find(" oMAR") == 1
+  expect Roster.parse(setup).find("Oma") fails BadInput { .. }
+}
+
+test "a slip that could loosen a limit is refused" {
+  expect complaint(`"holidays"`, `"holiday"`).contains("Did you mean holidays?")
+  expect complaint(`"school_week": "18:00",`, "").contains("school_week")
+  expect complaint(`"19:00"`, `"7:00"`).contains("write 19:00 for 7 pm")
+  expect complaint(`"3:00"`, `"3.5"`).contains("must be hours and minutes")
+  expect complaint("2026-12-18", "2025-12-18").contains("`last` is before `first`")
+  expect complaint(`"from_age": 16`, `"from_age": 14`).contains("the same `from_age`")
+}
+
+test "each teenager needs a name of their own, and a school with a calendar" {
+  expect complaint("Omar", "MAYA") == "two teenagers are named MAYA"
+  expect complaint("Omar", " ").contains("can't be blank")
+  expect complaint(`: "Lincoln High"`, `: "Lincoln"`) == "Maya's school, Lincoln, has no calendar"
+}
