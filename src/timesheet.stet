@@ -1,0 +1,77 @@
+// Gathers the shifts that employers send, as CSV, under the teenager who works them.
+import csv
+import time { Date }
+import ./calendar { Dates }
+import ./clock { ClockTime, Span, minutes_per_day }
+import ./roster { BadInput, Roster }
+import ./timeline { Shift }
+
+data Row { teen: Text, employer: Text, date: Date, start: ClockTime, end: ClockTime }
+
+Row is csv.Csv
+
+// An end that's earlier on the clock than the start is on the next day.
+fn Row.span(self) -> Span fails BadInput {
+  if @start.minutes >= minutes_per_day { fail BadInput { message: "`start` must be before 24:00" } }
+  if @end == @start { fail BadInput { message: "the shift ends when it starts" } }
+
+  overnight = if @end.minutes < @start.minutes { minutes_per_day } else { 0 }
+  span = Span { start: @start.on(@date), end: @end.on(@date) + overnight }
+  if span.end > clock.last_midnight {
+    fail BadInput { message: "the shift ends after the year 9999" }
+  }
+
+  span
+}
+
+// One teenager's shifts. A shift's id is its position, here and in `employers`.
+pub type Timesheet {
+  pub readonly shifts: List<Shift> = [],
+  pub readonly employers: List<Text> = [],
+}
+
+// Returns the dates from the first minute of work to the last, or none if there are no shifts.
+pub fn Timesheet.dates(self) -> Dates? {
+  start = try @shifts.map(shift => shift.span.start).min()
+  end = try @shifts.map(shift => shift.span.end).max()
+  Dates { first: clock.date_of(start), last: clock.date_of(end - 1) }
+}
+
+// Returns an empty timesheet for each of the roster's members, in the same order.
+pub fn blank_sheets(staff: Roster) -> List<Timesheet> {
+  List.filled(staff.members.size, Timesheet {})
+}
+
+// Adds a file's rows to the timesheets. A row for an unknown name is refused, since skipping it
+// would leave its minutes out.
+pub fn add_csv(edit sheets: List<Timesheet>, staff: Roster, text: Str) fails BadInput {
+  {
+    var reader = csv.named_reader(text, ',')
+    reader.rename_columns(name => name.trim().lower_ascii())
+    for column in csv.column_names<Row>() {
+      if not reader.names.has(column) {
+        fail BadInput { message: "there's no column named {column}" }
+      }
+    }
+
+    while reader.next() {
+      row = reader.decode<Row>(csv.RecordOptions { trim_cells: true })
+      add_row(edit sheets, staff, row) catch e {
+        fail BadInput { message: "line {reader.line}: {e.message}" }
+      }
+    }
+  } catch e {
+    fail match e {
+      BadInput(mistake) => mistake
+      csv.ParseError(mistake) => BadInput { message: "{mistake}" }
+      csv.RecordError(mistake) => BadInput { message: "{mistake}" }
+    }
+  }
+}
+
+fn add_row(edit sheets: List<Timesheet>, staff: Roster, row: Row) fails BadInput {
+  span = row.span()
+  edit sheet = sheets[staff.find(row.teen)]
+  sheet.shifts.push(Shift { id: sheet.shifts.size, span })
+  sheet.employers.push(row.employer)
+}

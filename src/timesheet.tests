@@ -1,0 +1,58 @@
+import ./samples { at, date, dates }
+
+const setup: Str = embed "../example/setup.json"
+const header = "teen,employer,date,start,end\n"
+
+fn read(files: [Text]) -> List<Timesheet> {
+  staff = Roster.parse(setup)
+  var sheets = blank_sheets(staff)
+  for text in files { add_csv(edit sheets, staff, text) }
+  sheets
+}
+
+fn complaint(text: Str) -> Text {
+  _ = read([text]) catch e { return e.message }
+  "accepted"
+}
+
+test "every file's shifts go to the same teenager, however the name is typed" {
+  [maya, omar] = read([
+    "{header}Maya,Bakery,2027-01-12,16:00,17:00\n",
+    "Date, Start,End,Pay,Employer,Teen\r\n2027-01-11, 9:00,10:00,12,\"Star, Inc\", MAYA\r\n",
+  ]) else panic("the roster has two members")
+  expect maya.employers == ["Bakery", "Star, Inc"]
+  expect maya.shifts.map(shift => (shift.id, shift.span.minutes())) == [(0, 60), (1, 60)]
+  expect maya.dates() == dates("2027-01-11", "2027-01-12")
+  expect omar.dates() is none
+}
+
+test "a shift may end at midnight, or on the next day" {
+  (end, minutes, last) = each(
+    ("00:00", 120, "2027-01-15"),
+    ("24:00", 120, "2027-01-15"),
+    ("00:30", 150, "2027-01-16"),
+    ("24:30", 150, "2027-01-16"),
+  )
+  sheets = read(["{header}Maya,Cinema,2027-01-15,22:00,{end}"])
+  start = at("22:00").on(date("2027-01-15"))
+  expect sheets[0].shifts == [Shift { id: 0, span: Span { start, end: start + minutes } }]
+  expect sheets[0].dates() == dates("2027-01-15", last)
+}
+
+test "a row that can't be counted is refused, with its line" {
+  (row, message) = each(
+    ("Mia,A,2027-01-15,16:00,17:00", `line 2: no teenager is named "Mia"`),
+    ("Maya,A,2027-01-15,16:00,16:00", "line 2: the shift ends when it starts"),
+    ("Maya,A,2027-01-15,24:00,25:00", "line 2: `start` must be before 24:00"),
+    ("Maya,A,9999-12-31,23:00,01:00", "line 2: the shift ends after the year 9999"),
+    ("Maya,A,2027-02-30,16:00,17:00", "line 2"),
+    ("Maya,A,2027-01-15,4pm,17:00", "line 2"),
+    ("Maya,A,2027-01-15,16:00", "line 2"),
+  )
+  expect complaint("{header}{row}\n").contains(message)
+}
+
+test "a file with no header isn't taken for one with no shifts" {
+  expect complaint(each("", "Maya,A,2027-01-15,16:00,17:00\n")) == "there's no column named teen"
+  expect complaint(header) == "accepted"
+}
