@@ -46,6 +46,10 @@ pub data ClockTime { minutes: Int } where 0 <= minutes < 2 * minutes_per_day
 
 pub fn ClockTime.on(self, date: Date) -> Minute { midnight(date) + @minutes }
 
+pub fn time_on(date: Date, minute: Minute) -> ClockTime {
+  ClockTime { minutes: minute - midnight(date) }
+}
+
 pub fn format_hours(minutes: Int) -> Text { "{minutes / 60}:{(minutes % 60).zero_pad(2)}" }
 
 // Reads H:MM, and returns none if that's more than `limit` minutes.

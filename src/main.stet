@@ -6,6 +6,7 @@ import time { Date }
 import ./calendar { Dates }
 import ./report
 import ./roster { BadInput, Roster }
+import ./timesheet { Timesheet }
 
 // Checks teenagers' shifts, across all their jobs, against limits that protect their schooling.
 data Options {
@@ -14,7 +15,10 @@ data Options {
 }
 
 type Command =
-  | limits(setup: cli.File, Period)  // show the limits that govern each date
+  | limits(setup: cli.File, Period)        // show the limits that govern each date
+  | check(setup: cli.File, shifts: Files)  // mark the parts of shifts that break a limit
+
+type Files = List<cli.File> where it.size > 0
 
 data Period {
   from: Date,  // the first date
@@ -35,28 +39,51 @@ fn read_roster(file: cli.File) -> Roster fails BadInput {
   Roster.parse(text) catch e { fail BadInput { message: "{file}: {e.message}" } }
 }
 
+fn read_sheets(staff: Roster, files: [cli.File]) -> List<Timesheet> fails BadInput {
+  var sheets = timesheet.blank_sheets(staff)
+  for file in files {
+    text = read_text(file)
+    timesheet.add_csv(edit sheets, staff, text) catch e {
+      fail BadInput { message: "{file}: {e.message}" }
+    }
+  }
+
+  sheets
+}
+
 fn chosen(staff: Roster, name: Text?) -> List<Size> fails BadInput {
   if name is some(only) { [staff.find(only)] } else { List.filled_by(staff.members.size, i => i) }
 }
 
-fn run(options: Options) -> Text fails BadInput {
+data Answer { output: Text, exit_code: u8 = 0 }
+
+fn run(options: Options) -> Answer fails BadInput {
   match options.command {
     :limits(setup, period) => {
       staff = read_roster(setup)
-      report.limits_table(staff, chosen(staff, options.teen), period.dates())
+      Answer { output: report.limits_table(staff, chosen(staff, options.teen), period.dates()) }
+    }
+    :check(setup, files) => {
+      staff = read_roster(setup)
+      output = report.violations_table(
+        staff,
+        chosen(staff, options.teen),
+        read_sheets(staff, files),
+      ) else return Answer { output: "No violations.\n" }
+      Answer { output, exit_code: 1 }
     }
   }
 }
 
 fn main() -> u8 {
   options = cli.read<Options>("teen-hours") catch e { return cli.report(e) }
-  output = run(options) catch e {
+  answer = run(options) catch e {
     return io.report(2, "teen-hours: {system.unquoted_line(e.message)}")
   }
 
-  io.with_stdout(add => add(output)) catch e {
+  io.with_stdout(add => add(answer.output)) catch e {
     return io.report(3, "teen-hours: the output is incomplete: {e}")
   }
 
-  0
+  answer.exit_code
 }

@@ -2,9 +2,12 @@
 import server/scenarios { CommandResult, run_command, write_file }
 
 const setup: Str = embed "../example/setup.json"
+const bakery: Str = embed "../example/bakery.csv"
+const cinema: Str = embed "../example/cinema.csv"
 
 fn with_example(scene: fn()) {
-  scenarios.run(main, autostart: false, files: [("setup.json", setup)], scene)
+  files = [("setup.json", setup), ("bakery.csv", bakery), ("cinema.csv", cinema)]
+  scenarios.run(main, autostart: false, files: files.map(x => (x.0, x.1.bytes)), scene)
 }
 
 fn refusal(message: Str) -> CommandResult {
@@ -43,5 +46,38 @@ test "a question that can't be answered is refused" with scenarios {
     expect run_command("limits nothing --from 2027-01-12 --to 2027-01-12")
       == refusal("nothing: no such file or folder")
     expect run_command("limits setup.json --from 2027-01-12 --to 2027-01-11").exit_code == 2
+  })
+}
+
+test "check marks violations across both employers' files, and exits with 1" with scenarios {
+  with_example(() => {
+    expect run_command("check setup.json bakery.csv cinema.csv") == CommandResult {
+      exit_code: 1,
+      stdout: """
+        Teen  Employer       Date            Shift        Part         Why
+        Maya  Star Cinema    Mon 2027-01-11  17:45-19:30  18:45-19:30  over 3:00 in the day
+        Maya  Star Cinema    Mon 2027-01-11  17:45-19:30  19:00-19:30  after the 19:00 curfew
+        Maya  Star Cinema    Fri 2027-01-15  21:00-25:00  24:30-25:00  at night, before 05:00
+        Omar  Corner Bakery  Fri 2027-01-15  06:30-11:00  06:30-07:00  at night, before 07:00
+        Omar  Star Cinema    Sun 2027-01-17  16:00-20:00  19:00-20:00  after the 19:00 curfew
+
+        """,
+    }
+
+    expect run_command("check setup.json bakery.csv --teen Maya")
+      == CommandResult { stdout: "No violations.\n" }
+  })
+}
+
+test "check refuses shifts that it can't judge" with scenarios {
+  with_example(() => {
+    write_file("odd.csv", bakery.replace("Omar", "Omer"))
+    expect run_command("check setup.json odd.csv")
+      == refusal(`odd.csv: line 4: no teenager is named "Omer"`)
+    write_file("odd.csv", bakery.replace("2027-01-15", "2027-09-15"))
+    expect run_command("check setup.json odd.csv") == refusal(
+      "Omar: the school's calendar has to cover 2027-09-15, its week and the day after it"
+    )
+    expect run_command("check setup.json").exit_code == 2
   })
 }

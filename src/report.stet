@@ -2,12 +2,20 @@
 import time { Date }
 import unicode
 import ./calendar { Dates }
+import ./caps { Rule }
+import ./clock { Span }
 import ./limits { DayLimits }
 import ./roster { Roster }
+import ./timesheet { Timesheet }
 
 const weekday_names: [Str; 7] = ["Mon", "Tue", "Wed", "Thu", "Fri", "Sat", "Sun"]
 
 fn show_date(date: Date) -> Text { "{weekday_names[date.weekday() - 1]} {date}" }
+
+// Times on the following day go on past 24:00, so that they can't be taken for the same morning.
+fn show_span(span: Span, date: Date) -> Text {
+  "{clock.time_on(date, span.start)}-{clock.time_on(date, span.end)}"
+}
 
 fn school_column(day: DayLimits) -> Text {
   var kinds = List<Str>()
@@ -35,4 +43,37 @@ pub fn limits_table(staff: Roster, members: [Size], dates: Dates) -> Text {
   }
 
   unicode.format_table(rows, [:left, :left, :right, :left, :right, :right])
+}
+
+fn reason(rule: Rule) -> Text {
+  match rule {
+    :overlap => "overlaps another shift"
+    :too_young => "too young to work"
+    :too_early(earliest) => "at night, before {earliest}"
+    :in_class => "during classes"
+    :after_curfew(curfew) => "after the {curfew} curfew"
+    :over_daily(limit) => "over {limit} in the day"
+    :over_weekly(limit) => "over {limit} in the week"
+  }
+}
+
+fn shift_columns(name: Str, sheet: Timesheet, id: Size) -> List<Text> {
+  date = sheet.date_of(id)
+  [name, sheet.employers[id], show_date(date), show_span(sheet.shifts[id].span, date)]
+}
+
+// Returns none if there are no violations.
+pub fn violations_table(staff: Roster, members: [Size], sheets: [Timesheet]) -> Text? {
+  var rows: List<List<Text>> = [["Teen", "Employer", "Date", "Shift", "Part", "Why"]]
+  for member in members {
+    sheet = sheets[member]
+    for violation in sheet.check(staff, member) {
+      id = violation.part.id
+      var row = shift_columns(staff.members[member].name, sheet, id)
+      row.append([show_span(violation.part.span, sheet.date_of(id)), reason(violation.rule)])
+      rows.push(row)
+    }
+  }
+
+  if rows.size > 1 { unicode.format_table(rows, []) } else { none }
 }

@@ -4,6 +4,7 @@ import time { Date }
 import ./calendar { Dates }
 import ./clock { ClockTime, Span, minutes_per_day }
 import ./roster { BadInput, Roster }
+import ./rulebook { Violation }
 import ./timeline { Shift }
 
 data Row { teen: Text, employer: Text, date: Date, start: ClockTime, end: ClockTime }
@@ -35,6 +36,15 @@ pub fn Timesheet.dates(self) -> Dates? {
   start = try @shifts.map(shift => shift.span.start).min()
   end = try @shifts.map(shift => shift.span.end).max()
   Dates { first: clock.date_of(start), last: clock.date_of(end - 1) }
+}
+
+// Returns the date on which a shift starts.
+pub fn Timesheet.date_of(self, id: Size) -> Date { clock.date_of(@shifts[id].span.start) }
+
+pub fn Timesheet.check(self, staff: Roster, member: Size) -> List<Violation> fails BadInput {
+  dates = @dates() else return []
+  rules = staff.rulebook(member, dates)
+  rules.check(@shifts) catch _ { panic("the rulebook is for these shifts' dates") }
 }
 
 // Returns an empty timesheet for each of the roster's members, in the same order.
