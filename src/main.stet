@@ -15,8 +15,9 @@ data Options {
 }
 
 type Command =
-  | limits(setup: cli.File, Period)        // show the limits that govern each date
-  | check(setup: cli.File, shifts: Files)  // mark the parts of shifts that break a limit
+  | limits(setup: cli.File, Period)             // show the limits that govern each date
+  | check(setup: cli.File, shifts: Files)       // mark the parts of shifts that break a limit
+  | trim(setup: cli.File, shifts: Files, Trim)  // suggest shorter shifts that break none
 
 type Files = List<cli.File> where it.size > 0
 
@@ -24,6 +25,10 @@ data Period {
   from: Date,  // the first date
   to: Date,    // the last date
 } where from <= to, "--from is after --to"
+
+data Trim {
+  csv: Bool,  // print the whole schedule, with every trim accepted
+}
 
 Options is cli.Cli { teen as "--teen NAME", command as "COMMAND" }
 Period is cli.Cli { from as "--from DATE", to as "--to DATE" }
@@ -71,6 +76,16 @@ fn run(options: Options) -> Answer fails BadInput {
         read_sheets(staff, files),
       ) else return Answer { output: "No violations.\n" }
       Answer { output, exit_code: 1 }
+    }
+    :trim(setup, files, trim) => {
+      staff = read_roster(setup)
+      members = chosen(staff, options.teen)
+      sheets = read_sheets(staff, files)
+      if trim.csv {
+        return Answer { output: timesheet.trimmed_csv(staff, members, sheets) }
+      }
+
+      Answer { output: report.trims_table(staff, members, sheets) else "Nothing to trim.\n" }
     }
   }
 }

@@ -1,5 +1,7 @@
 // These tests run the real main on a simulated machine, with the files in example/.
+import csv
 import server/scenarios { CommandResult, run_command, write_file }
+import ./clock
 
 const setup: Str = embed "../example/setup.json"
 const bakery: Str = embed "../example/bakery.csv"
@@ -79,5 +81,74 @@ test "check refuses shifts that it can't judge" with scenarios {
       "Omar: the school's calendar has to cover 2027-09-15, its week and the day after it"
     )
     expect run_command("check setup.json").exit_code == 2
+  })
+}
+
+test "trim suggests what to keep of each shift that has to change" with scenarios {
+  with_example(() => {
+    write_file(
+      "more.csv",
+      """
+        teen,employer,date,start,end
+        Maya,Library,2027-01-12,07:00,16:00
+        Maya,Library,2027-01-11,16:00,17:00
+        """,
+    )
+    expect run_command("trim setup.json bakery.csv more.csv") == CommandResult {
+      stdout: """
+        Teen  Employer       Date            Shift         Cut  Suggested
+        Maya  Library        Mon 2027-01-11  16:00-17:00  1:00  drop the shift
+        Maya  Library        Tue 2027-01-12  07:00-16:00  7:00  07:00-08:00, 15:00-16:00
+        Omar  Corner Bakery  Fri 2027-01-15  06:30-11:00  0:30  07:00-11:00
+
+        """,
+    }
+  })
+}
+
+test "trim --csv prints the whole schedule" with scenarios {
+  with_example(() => {
+    expect run_command("trim setup.json bakery.csv cinema.csv --csv --teen Maya") == CommandResult {
+      stdout: """
+        teen,employer,date,start,end
+        Maya,Corner Bakery,2027-01-11,15:30,17:30
+        Maya,Star Cinema,2027-01-11,17:45,18:45
+        Maya,Star Cinema,2027-01-13,17:00,21:00
+        Maya,Star Cinema,2027-01-15,21:00,24:30
+        Maya,Corner Bakery,2027-01-16,06:00,12:00
+
+        """,
+    }
+  })
+}
+
+type DayOfJanuary = Int where 8 <= it <= 19
+data Booking { is_maya: Bool, employer: Text, day: DayOfJanuary, start: u16, length: u16 }
+
+fn Booking.cells(self) -> List<Text> {
+  start = Int(@start) % 1440
+  end = (start + 1 + Int(@length) % 1439) % 1440
+  teen = if @is_maya { "Maya" } else { "Omar" }
+  [
+    teen,
+    @employer,
+    "2027-01-{@day.zero_pad(2)}",
+    clock.format_hours(start),
+    clock.format_hours(end),
+  ]
+}
+
+test "the file that trim writes has no violations" (bookings: List<Booking>) with scenarios {
+  var rows = csv.Writer.for_programs(',')
+  rows.write_row(["teen", "employer", "date", "start", "end"])
+  for booking in bookings { rows.write_row(booking.cells()) }
+  text = rows.take_text()
+  with_example(() => {
+    write_file("shifts.csv", text)
+    write_file("trimmed.csv", run_command("trim setup.json shifts.csv --csv").stdout)
+    expect run_command("check setup.json trimmed.csv")
+      == CommandResult { stdout: "No violations.\n" }
+    expect run_command("trim setup.json trimmed.csv")
+      == CommandResult { stdout: "Nothing to trim.\n" }
   })
 }

@@ -17,6 +17,10 @@ fn show_span(span: Span, date: Date) -> Text {
   "{clock.time_on(date, span.start)}-{clock.time_on(date, span.end)}"
 }
 
+fn show_spans(spans: [Span], date: Date, if_none: Str) -> Text {
+  if spans.is_empty() { if_none } else { spans.map(span => show_span(span, date)).join(", ") }
+}
+
 fn school_column(day: DayLimits) -> Text {
   var kinds = List<Str>()
   if day.is_school_day { kinds.push("day") }
@@ -76,4 +80,24 @@ pub fn violations_table(staff: Roster, members: [Size], sheets: [Timesheet]) -> 
   }
 
   if rows.size > 1 { unicode.format_table(rows, []) } else { none }
+}
+
+// Returns none if nothing has to be trimmed.
+pub fn trims_table(staff: Roster, members: [Size], sheets: [Timesheet]) -> Text? {
+  var rows: List<List<Text>> = [["Teen", "Employer", "Date", "Shift", "Cut", "Suggested"]]
+  for member in members {
+    sheet = sheets[member]
+    for suggestion in sheet.suggestions(sheet.trim(staff, member)) {
+      var row = shift_columns(staff.members[member].name, sheet, suggestion.id)
+      row.push(clock.format_hours(suggestion.minutes_cut))
+      row.push(show_spans(suggestion.keep, sheet.date_of(suggestion.id), if_none: "drop the shift"))
+      rows.push(row)
+    }
+  }
+
+  if rows.size > 1 {
+    unicode.format_table(rows, [:left, :left, :left, :left, :right])
+  } else {
+    none
+  }
 }

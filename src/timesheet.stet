@@ -47,6 +47,29 @@ pub fn Timesheet.check(self, staff: Roster, member: Size) -> List<Violation> fai
   rules.check(@shifts) catch _ { panic("the rulebook is for these shifts' dates") }
 }
 
+pub fn Timesheet.trim(self, staff: Roster, member: Size) -> List<Shift> fails BadInput {
+  dates = @dates() else return []
+  rules = staff.rulebook(member, dates)
+  rules.trim(@shifts) catch _ { panic("the rulebook is for these shifts' dates") }
+}
+
+// What to keep of a shift that can't stay as it is. If that's nothing, the shift is dropped.
+pub data Suggestion { id: Size, keep: List<Span>, minutes_cut: Int }
+
+// Returns a suggestion for each shift that the trim changed, in order of time.
+pub fn Timesheet.suggestions(self, trimmed: [Shift]) -> List<Suggestion> {
+  var all =
+    @shifts.map(shift => Suggestion { id: shift.id, keep: [], minutes_cut: shift.span.minutes() })
+  for part in trimmed {
+    all[part.id].keep.push(part.span)
+    all[part.id].minutes_cut -= part.span.minutes()
+  }
+
+  all.retain(suggestion => suggestion.minutes_cut > 0)
+  all.sort_by(suggestion => @shifts[suggestion.id].span.start)
+  all
+}
+
 // Returns an empty timesheet for each of the roster's members, in the same order.
 pub fn blank_sheets(staff: Roster) -> List<Timesheet> {
   List.filled(staff.members.size, Timesheet {})
@@ -65,7 +88,7 @@ pub fn add_csv(edit sheets: List<Timesheet>, staff: Roster, text: Str) fails Bad
     }
 
     while reader.next() {
-      row = reader.decode<Row>(csv.RecordOptions { trim_cells: true })
+      row = reader.decode<Row>(csv.RecordOptions { trim_cells: true, unescape_formulas: true })
       add_row(edit sheets, staff, row) catch e {
         fail BadInput { message: "line {reader.line}: {e.message}" }
       }
@@ -84,4 +107,22 @@ fn add_row(edit sheets: List<Timesheet>, staff: Roster, row: Row) fails BadInput
   edit sheet = sheets[staff.find(row.teen)]
   sheet.shifts.push(Shift { id: sheet.shifts.size, span })
   sheet.employers.push(row.employer)
+}
+
+// Writes the schedule with every trim accepted, in the form that `add_csv` reads.
+pub fn trimmed_csv(staff: Roster, members: [Size], sheets: [Timesheet]) -> Text fails BadInput {
+  var out = csv.Writer.for_people(',', line_ending: :lf)
+  out.write_header<Row>()
+  for member in members {
+    teen = staff.members[member].name
+    sheet = sheets[member]
+    for part in sheet.trim(staff, member) {
+      date = clock.date_of(part.span.start)
+      start = clock.time_on(date, part.span.start)
+      end = clock.time_on(date, part.span.end)
+      out.write_row([teen, sheet.employers[part.id], "{date}", "{start}", "{end}"])
+    }
+  }
+
+  out.take_text()
 }
