@@ -15,9 +15,10 @@ data Options {
 }
 
 type Command =
-  | limits(setup: cli.File, Period)             // show the limits that govern each date
-  | check(setup: cli.File, shifts: Files)       // mark the parts of shifts that break a limit
-  | trim(setup: cli.File, shifts: Files, Trim)  // suggest shorter shifts that break none
+  | limits(setup: cli.File, Period)               // show the limits that govern each date
+  | check(setup: cli.File, shifts: Files)         // mark the parts of shifts that break a limit
+  | trim(setup: cli.File, shifts: Files, Trim)    // suggest shorter shifts that break none
+  | room(setup: cli.File, shifts: Files, Period)  // show how much more work each day could hold
 
 type Files = List<cli.File> where it.size > 0
 
@@ -86,6 +87,13 @@ fn run(options: Options) -> Answer fails BadInput {
       }
 
       Answer { output: report.trims_table(staff, members, sheets) else "Nothing to trim.\n" }
+    }
+    :room(setup, files, period) => {
+      staff = read_roster(setup)
+      members = chosen(staff, options.teen)
+      Answer {
+        output: report.room_table(staff, members, read_sheets(staff, files), period.dates()),
+      }
     }
   }
 }

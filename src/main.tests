@@ -152,3 +152,41 @@ test "the file that trim writes has no violations" (bookings: List<Booking>) wit
       == CommandResult { stdout: "Nothing to trim.\n" }
   })
 }
+
+test "room counts the week's shifts, even those outside the dates asked for" with scenarios {
+  with_example(() => {
+    dates = "--from 2027-01-11 --to 2027-01-12"
+    expect run_command("room setup.json bakery.csv cinema.csv {dates}") == CommandResult {
+      stdout: """
+        Teen  Date            Room  Open times
+        Maya  Mon 2027-01-11  0:00  -
+        Maya  Tue 2027-01-12  0:15  07:00-08:00, 15:00-19:00
+        Omar  Mon 2027-01-11  3:00  07:00-19:00
+        Omar  Tue 2027-01-12  3:00  07:00-19:00
+
+        """,
+    }
+  })
+}
+
+// Changes one byte of a valid file, or cuts the file off there.
+fn damaged(text: Str, position: u16, new_byte: u8?) -> List<u8> {
+  var bytes = copy text.bytes
+  index = Int(position) % bytes.size
+  if new_byte is some(byte) { bytes[index] = byte } else { bytes.truncate(index) }
+  bytes
+}
+
+test "a damaged file is answered or refused, with no crash" (
+  is_setup: Bool,
+  position: u16,
+  new_byte: u8?,
+) with scenarios {
+  with_example(() => {
+    (name, text) = if is_setup { ("setup.json", setup) } else { ("cinema.csv", cinema) }
+    write_file(name, damaged(text, position, new_byte))
+    for command in ["check", "trim", "room --from 2027-01-11 --to 2027-01-17"] {
+      expect run_command("{command} setup.json cinema.csv").exit_code <= 2
+    }
+  })
+}

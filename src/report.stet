@@ -101,3 +101,22 @@ pub fn trims_table(staff: Roster, members: [Size], sheets: [Timesheet]) -> Text?
     none
   }
 }
+
+pub fn room_table(staff: Roster, members: [Size], sheets: [Timesheet], dates: Dates) -> Text {
+  var rows: List<List<Text>> = [["Teen", "Date", "Room", "Open times"]]
+  for member in members {
+    rules = staff.rulebook(member, dates)
+    for i, room in rules.room(sheets[member].shifts) {
+      date = rules.days[i].date
+      open = show_spans(room.open, date, if_none: "-")
+      rows.push([
+        staff.members[member].name,
+        show_date(date),
+        clock.format_hours(room.minutes),
+        open,
+      ])
+    }
+  }
+
+  unicode.format_table(rows, [:left, :left, :right])
+}
