@@ -51,3 +51,16 @@ pub fn Law.band_on(self, born: Date, date: Date) -> Band? {
   age = age_on(born, date)
   @bands.filter(band => band.from_age <= age).max_by(band => band.from_age)
 }
+
+// Before a birthday, what the law allows from that age on has no effect on which limits govern.
+pub proof fn later_bands_wait(law: Law, other: Law, born: Date, date: Date) {
+  require every band in law.bands {
+    other.bands.has(band) or not has_turned(born, band.from_age, date)
+  }
+
+  require every band in other.bands {
+    law.bands.has(band) or not has_turned(born, band.from_age, date)
+  }
+
+  claim law.band_on(born, date) == other.band_on(born, date)
+}

@@ -122,6 +122,16 @@ pub fn limits_on(law: Law, teen: Teen, date: Date) -> DayLimits fails NotCovered
     }
   }
 
+  // Nor is it stricter than all of them.
+  claim if succeeds
+      and result.allowed is some(allowed)
+      and calendar.week_of(date, law.week_starts_on) is some(week) {
+    any day in week {
+      law.band_on(teen.born, day) is some(band)
+        and allowed.weekly == if result.is_school_week { band.school_week } else { band.other_week }
+    }
+  }
+
   week = calendar.week_of(date, law.week_starts_on) else fail NotCovered { date }
   tomorrow = date.plus_days(1) else fail NotCovered { date }
   is_school_day = teen.school.is_school_day(date) else fail NotCovered { date }
