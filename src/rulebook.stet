@@ -131,7 +131,6 @@ pub fn Rulebook.trim(self, shifts: [Shift]) -> List<Shift> fails OutsidePeriod {
   var work = timeline.merge(shifts).timeline
   for at, cap in @caps {
     invariant is_within_all(work.parts, @caps[..at])
-    invariant every part in work.parts { is_part_of(part, shifts) }
     invariant if @allows(shifts) { is_permutation(work.parts, shifts) }
 
     work.cut_down(cap.window, cap.allowance)

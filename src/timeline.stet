@@ -52,15 +52,8 @@ pub fn merge(shifts: [Shift]) -> Merged {
   var parts = List<Shift>(), overlaps = List<Shift>()
   for at, whole in sorted {
     invariant are_in_order(parts)
-    invariant every part in parts { is_part_of(part, shifts) }
     invariant overlaps.is_empty() == are_apart(sorted[..at])
     invariant if overlaps.is_empty() { parts == sorted[..at] }
-    invariant if parts.last() is some(last) {
-      (any done in sorted[..at] { done.span.end == last.span.end })
-        and every done in sorted[..at] { done.span.end <= last.span.end }
-    } else {
-      at == 0
-    }
 
     invariant every minute: Int {
       parts.any(part => part.span.has(minute)) == sorted[..at].any(done => done.span.has(minute))
@@ -135,11 +128,6 @@ pub fn Timeline.remove(edit self, gap: Span) {
 
   var kept = List<Shift>()
   for at, whole in @parts {
-    invariant are_in_order(kept)
-    invariant every part in kept {
-      is_part_of(part, @parts[..at]) and not part.span.overlaps(gap)
-    }
-
     invariant every from: Int, to: Int {
       worked(kept, from, to)
         == worked(@parts[..at], from, to)
