@@ -25,3 +25,13 @@
 ## Other rules
 - A week has one limit, and every minute in it counts. In the week of the first birthday on which
   work is allowed, that includes any minutes before the birthday, which are also marked as too young.
+- A minute counts toward the date and the week in which it falls, so a shift that runs past midnight
+  is shared between two dates.
+- A day's or a week's limit is broken by its latest minutes, whoever the employer is. When marking,
+  minutes at banned times count toward those limits too.
+- A trim first cuts banned times, and then the latest minutes of each day and week, so it may cut less
+  than was marked. It treats every shift as a plan that can still change, and has no shortest shift.
+- A curfew after midnight belongs to the evening before, and goes by the teenager's age on that date.
+- Names match whatever their case or the spaces around them. A shift for an unknown name, or one that
+  ends when it starts, stops the command, and so does a date that a calendar doesn't cover.
+- A teenager has one calendar. For someone who changes school, staff write one that joins the two.
