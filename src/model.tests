@@ -1,56 +1,103 @@
-// Compares the library with a slow model that looks at one half hour at a time, and shares none of
-// its code. Days are numbered from Monday 2027-03-01, and half hours ("slots") from its midnight.
+// A slow model of the rules, which looks at one minute at a time and shares no code with the
+// library. Days are numbered from a Monday, and minutes from its midnight.
 import time { Date }
-import ./calendar { Calendar, ClassHours, Dates, Weekday }
+import ./calendar { Weekday }
 import ./caps { Rule }
-import ./clock { ClockTime, Hours, Span }
-import ./law { Band, Law }
-import ./limits { Teen }
-import ./rulebook { Rulebook }
-import ./timeline { Shift }
+import ./clock { ClockTime, Hours }
 
-const day_count = 12
+pub const day_count = 21
 
-type Slots = Int where 0 <= it <= 48
-type Morning = Int where 0 <= it <= 20
-type Evening = Int where 30 <= it <= 54
-type Day = Int where 0 <= it < day_count - 1
-type Length = Int where 1 <= it <= 48
-type FirstDayOff = Int where -7 <= it <= 20
+// The school's calendar covers a week more than the days that can have work, on each side.
+pub const first_covered = -7
+pub const last_covered = day_count + 6
+
+pub type Day = Int where 0 <= it < day_count
+pub type JobDay = Int where 0 <= it < day_count - 1
+pub type CalendarDay = Int where first_covered <= it <= last_covered
+pub type Age = Int where 13 <= it <= 18
+pub type Daily = Int where 0 <= it <= 1440
+pub type Weekly = Int where 0 <= it <= 7 * 1440
+pub type Start = Int where 0 <= it < 1440
+pub type End = Int where 0 < it < 2 * 1440
+
+// The weeks around a new year, a 29 February or the lack of one, and the day that dates count from.
+pub type Season = new_year | leap_year | common_year | epoch
 
 // In each pair, the limit that goes with school is second.
-data Ages { daily: [Slots; 2], weekly: [Slots; 2], earliest: Morning, curfew: [Evening; 2] }
-data Job { day: Day, start: Slots, length: Length }
+pub data Ages {
+  from: Age,
+  daily: [Daily; 2],
+  weekly: [Weekly; 2],
+  earliest: Start,
+  curfew: [End; 2],
+} where earliest < min(curfew[0], curfew[1])
 
-data World {
-  younger: Ages?,  // From 14. Without it, nobody works before 16.
-  older: Ages,
-  birthday: Day,  // The sixteenth.
+pub data Days { first: CalendarDay, last: CalendarDay } where first <= last
+pub data Classes { start: Start, end: Daily } where start < end
+pub data Job { day: JobDay, start: Start, end: End } where start < end
+
+pub data School {
+  weekdays: [Bool; 7],
+  terms: List<Days>,
+  breaks: List<Days>,
+  holidays: List<CalendarDay>,
+  extra_days: List<CalendarDay>,
+  classes: Classes?,
+}
+
+pub data World {
+  season: Season,
+  bands: List<Ages>,
   week_starts_on: Weekday,
-  break_starts: FirstDayOff,
-  holiday: Day,
-  has_class_hours: Bool,
+  birthday: CalendarDay?,  // With none, the teenager was born on the 29 February before that year.
+  turns: Age,
+  school: School,
   jobs: List<Job>,
+} where bands.size > 0, bands.all(band => bands.count(other => other.from == band.from) == 1)
+
+table first_monday(season: Season) -> Date {
+  :new_year    => Date { year: 2026, month: 12, day: 21 }
+  :leap_year   => Date { year: 2028, month: 2, day: 21 }
+  :common_year => Date { year: 2027, month: 2, day: 22 }
+  :epoch       => Date { year: 1969, month: 12, day: 22 }
 }
 
-fn World.has_school(self, day: Int) -> Bool {
-  day.floor_mod(7) < 5 and day != @holiday and not (@break_starts <= day < @break_starts + 10)
+pub fn World.date(self, day: Int) -> Date {
+  first_monday(@season).plus_days(day) else panic("far too late")
 }
 
-fn World.ages(self, day: Int) -> Ages? {
-  if day >= @birthday { @older } else { @younger }
+pub fn World.born(self) -> Date {
+  date = @date(@birthday else 0)
+  year = date.year - @turns
+  if @birthday is not none and Date.of(year, date.month, date.day) is some(born) { return born }
+  Date.of(year - year % 4, 2, 29) else panic("every fourth year of these is a leap year")
 }
 
-fn World.week_start(self, day: Int) -> Int { day - (day - Int(@week_starts_on)).floor_mod(7) }
+fn World.date_of_turning(self, age: Int) -> Date {
+  born = @born()
+  year = born.year + age
+  Date.of(year, born.month, born.day) else Date.of(year, 3, 1) else panic("far too late")
+}
+
+pub fn World.ages(self, day: Int) -> Ages? {
+  @bands.filter(band => @date_of_turning(band.from) <= @date(day)).sorted_by(it => it.from).last()
+}
+
+pub fn World.has_school(self, day: Int) -> Bool {
+  var is_on = @school.terms.any(term => term.first <= day <= term.last)
+  if not @school.weekdays[day.floor_mod(7)] { is_on = false }
+  if @school.breaks.any(off => off.first <= day <= off.last) { is_on = false }
+  if @school.holidays.any(holiday => holiday == day) { is_on = false }
+  if @school.extra_days.any(extra => extra == day) { is_on = true }
+  is_on
+}
+
+pub fn World.week(self, day: Int) -> List<Int> {
+  List.filled_by(7, i => day - (day - Int(@week_starts_on)).floor_mod(7) + i)
+}
 
 fn pick(is_school: Bool) -> Int {
   if is_school { 1 } else { 0 }
-}
-
-fn World.weekly(self, day: Int) -> Int? {
-  week = List.filled_by(7, i => @week_start(day) + i)
-  kind = pick(week.any(other => @has_school(other)))
-  week.filter_map(other => @ages(other)).map(ages => ages.weekly[kind]).min()
 }
 
 fn World.curfew(self, day: Int) -> Int {
@@ -58,152 +105,106 @@ fn World.curfew(self, day: Int) -> Int {
   ages.curfew[pick(@has_school(day + 1))]
 }
 
-fn hours(slots: Int) -> Hours { Hours { minutes: slots * 30 } }
+// What the model needs to know of a day, so that it isn't worked out again for every minute.
+data Today {
+  earliest: Int?,  // This is none for someone too young.
+  curfew: Int,
+  eve_curfew: Int,
+  classes: Classes?,
+  daily: Int,
+  weekly: Int?,
+  week: List<Int>,
+}
 
-fn at(slots: Int) -> ClockTime { ClockTime { minutes: slots * 30 } }
+fn World.today(self, day: Int) -> Today {
+  week = @week(day)
+  kind = pick(week.any(other => @has_school(other)))
+  Today {
+    earliest: @ages(day).map(ages => ages.earliest),
+    curfew: @curfew(day),
+    eve_curfew: @curfew(day - 1),
+    classes: if @has_school(day) { @school.classes } else { none },
+    daily: @ages(day).map(ages => ages.daily[pick(@has_school(day))]) else 0,
+    weekly: week.filter_map(other => @ages(other)).map(ages => ages.weekly[kind]).min(),
+    week: week.filter(other => 0 <= other < day_count),
+  }
+}
 
-// The rules that work in this slot breaks, after the work that `busy` has in earlier slots.
-fn World.broken(self, busy: [Bool], slot: Int) -> List<Rule> {
-  day = slot / 48
-  now = slot % 48
+// The rules that one more minute of work breaks, when each day already has these totals.
+fn Today.broken(self, minute: Int, totals: [Int]) -> List<Rule> {
+  now = minute % 1440
   var rules = List<Rule>()
-  this_week = busy[max(0, @week_start(day) * 48)..slot].count(it => it)
-  if @weekly(day) is some(weekly) and this_week >= weekly {
-    rules.push(:over_weekly(hours(weekly)))
+  if @weekly is some(weekly) and @week.sum(day => totals[day]) >= weekly {
+    rules.push(:over_weekly(Hours { minutes: weekly }))
   }
 
-  ages = @ages(day) else return rules + [:too_young]
-  daily = ages.daily[pick(@has_school(day))]
-  if now < ages.earliest and now + 48 >= @curfew(day - 1) {
-    rules.push(:too_early(at(ages.earliest)))
+  earliest = @earliest else return rules + [:too_young]
+  if now < earliest and now + 1440 >= @eve_curfew {
+    rules.push(:too_early(ClockTime { minutes: earliest }))
   }
 
-  if now >= @curfew(day) { rules.push(:after_curfew(at(@curfew(day)))) }
-  if @has_class_hours and @has_school(day) and 16 <= now < 30 { rules.push(:in_class) }
-  if busy[day * 48..slot].count(it => it) >= daily { rules.push(:over_daily(hours(daily))) }
+  if now >= @curfew { rules.push(:after_curfew(ClockTime { minutes: @curfew })) }
+  if @classes is some(classes) and classes.start <= now < classes.end { rules.push(:in_class) }
+  if totals[minute / 1440] >= @daily { rules.push(:over_daily(Hours { minutes: @daily })) }
 
   rules
 }
 
-fn Job.first(self) -> Int { @day * 48 + min(@start, 47) }
-
-// The jobs at work in a slot, with the one that started first at the front.
-fn World.jobs_in(self, slot: Int) -> List<Int> {
-  List
-    .filled_by(@jobs.size, id => id)
-    .filter(id => @jobs[id].first() <= slot < @jobs[id].first() + @jobs[id].length)
-    .sorted_by(id => @jobs[id].first())
-}
-
-fn World.busy(self) -> List<Bool> {
-  List.filled_by(day_count * 48, slot => not @jobs_in(slot).is_empty())
-}
-
-// The rest of the file gives the same world to the library, and reads its answers as slots.
-const monday = Date { year: 2027, month: 3, day: 1 }
-
-fn date_of(day: Int) -> Date { monday.plus_days(day) else panic("far too late") }
-
-fn dates(first: Int, last: Int) -> Dates { Dates { first: date_of(first), last: date_of(last) } }
-
-fn Ages.band(self, from_age: u8) -> Band {
-  Band {
-    from_age,
-    school_day: hours(@daily[1]),
-    other_day: hours(@daily[0]),
-    school_week: hours(@weekly[1]),
-    other_week: hours(@weekly[0]),
-    earliest_start: at(@earliest),
-    school_night_curfew: at(@curfew[1]),
-    other_night_curfew: at(@curfew[0]),
-  }
-}
-
-fn World.rulebook(self) -> Rulebook {
-  var bands: List<Band> = [@older.band(16)]
-  if @younger is some(ages) { bands.push(ages.band(14)) }
-  school = Calendar {
-    covers: dates(-7, 21),
-    terms: [dates(-7, 21)],
-    breaks: [dates(@break_starts, @break_starts + 9)],
-    holidays: [date_of(@holiday)],
-    class_hours: if @has_class_hours { ClassHours { start: at(16), end: at(30) } } else { none },
+// Each minute that has work, in order, and its jobs, with the one that started first at the front.
+fn World.worked(self) -> List<(Int, List<Int>)> {
+  var jobs_at = Map<Int, List<Int>>()
+  ids = List.filled_by(@jobs.size, id => id).sorted_by(id => (@jobs[id].day, @jobs[id].start))
+  for id in ids {
+    job = @jobs[id]
+    for now in job.start..job.end { jobs_at.get_or_insert(job.day * 1440 + now, []).push(id) }
   }
 
-  teen = Teen { born: Date { year: 2011, month: 3, day: 1 + @birthday }, school }
-  Rulebook(Law { bands, week_starts_on: @week_starts_on }, teen, dates(0, day_count - 1))
+  jobs_at.map((minute, jobs) => (minute, jobs)).sorted_by(entry => entry.0)
 }
 
-const origin = monday.day_number() * 1440
-
-fn World.shifts(self) -> List<Shift> {
-  List.filled_by(@jobs.size, id => {
-    start = origin + @jobs[id].first() * 30
-    Shift { id, span: Span { start, end: start + @jobs[id].length * 30 } }
-  })
-}
-
-fn slots_of(span: Span) -> List<Int> {
-  require span.start % 30 == 0 and span.end % 30 == 0
-
-  List.filled_by((span.end - span.start) / 30, i => (span.start - origin) / 30 + i)
-}
-
-test "the marks are the model's" (world: World) {
-  busy = world.busy()
-  var expected = Set<(Int, Int, Rule)>()
-  for slot in 0..busy.size {
-    for place, id in world.jobs_in(slot) {
-      if place > 0 { expected.add((slot, id, :overlap)) }
-      for rule in world.broken(busy, slot) { expected.add((slot, id, rule)) }
+// Every minute, job and rule that should be marked.
+pub fn World.marks(self) -> List<(Int, Int, Rule)> {
+  days = List.filled_by(day_count, day => @today(day))
+  var totals = List.filled(day_count, 0), marks = List<(Int, Int, Rule)>()
+  for (minute, ids) in @worked() {
+    for place, id in ids {
+      if place > 0 { marks.push((minute, id, :overlap)) }
+      for rule in days[minute / 1440].broken(minute, totals) { marks.push((minute, id, rule)) }
     }
+
+    totals[minute / 1440] += 1
   }
 
-  var marked = List<(Int, Int, Rule)>()
-  for mark in world.rulebook().check(world.shifts()) {
-    for slot in slots_of(mark.part.span) { marked.push((slot, mark.part.id, mark.rule)) }
+  marks
+}
+
+// Every minute that a trim should keep, in order, and the job that has it.
+pub fn World.kept(self) -> List<(Int, Int)> {
+  days = List.filled_by(day_count, day => @today(day))
+  var totals = List.filled(day_count, 0), kept = List<(Int, Int)>()
+  for (minute, ids) in @worked() {
+    if not days[minute / 1440].broken(minute, totals).is_empty() { continue }
+    kept.push((minute, ids[0]))
+    totals[minute / 1440] += 1
   }
 
-  expect Set.of(marked) == expected
-  expect marked.size == expected.size
+  kept
 }
 
-test "a trim keeps every half hour that can be kept, from the earliest on" (world: World) {
-  var kept = List.filled(day_count * 48, false), expected = List<(Int, Size)>()
-  for slot in 0..kept.size {
-    id = world.jobs_in(slot).first() else continue
-    if not world.broken(kept, slot).is_empty() { continue }
-    kept[slot] = true
-    expected.push((slot, id))
-  }
-
-  trimmed = world.rulebook().trim(world.shifts())
-  expect trimmed.flat_map(part => slots_of(part.span).map(slot => (slot, part.id))) == expected
-  expect world.rulebook().check(trimmed).is_empty()
-}
-
-// Whether one more half hour here would be within every limit, given all the work in its week.
-fn World.can_add(self, busy: [Bool], slot: Int) -> Bool {
-  day = slot / 48
-  ages = @ages(day) else return false
-  week = busy[max(0, @week_start(day) * 48)..min(busy.size, (@week_start(day) + 7) * 48)]
-  not busy[slot]
-    and @broken(busy, slot).is_empty()
-    and busy[day * 48..(day + 1) * 48].count(it => it) < ages.daily[pick(@has_school(day))]
-    and @weekly(day) is some(weekly)
-    and week.count(it => it) < weekly
-}
-
-test "a day's room is as much as the model can add to it" (world: World, day: Day) {
-  var busy = world.busy(), added = 0
-  open = List.filled_by(48, i => day * 48 + i).filter(slot => world.can_add(busy, slot))
-  for slot in open {
-    if not world.can_add(busy, slot) { continue }
-    busy[slot] = true
+// How many minutes can be added to a day one at a time, and the minutes that could be the first.
+pub fn World.room(self, day: Int) -> (Int, List<Int>) {
+  today = @today(day)
+  busy = Set.of(@worked().map(entry => entry.0))
+  var totals = List.filled(day_count, 0), added = 0
+  for minute in busy { totals[minute / 1440] += 1 }
+  open = List
+    .filled_by(1440, now => day * 1440 + now)
+    .filter(minute => not busy.has(minute) and today.broken(minute, totals).is_empty())
+  for minute in open {
+    if not today.broken(minute, totals).is_empty() { continue }
+    totals[day] += 1
     added += 1
   }
 
-  room = world.rulebook().room(world.shifts())[day]
-  expect room.minutes == added * 30
-  expect room.open.flat_map(span => slots_of(span)) == open
+  (added, open)
 }

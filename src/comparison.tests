@@ -1,0 +1,91 @@
+// Gives the model's worlds to the library, and compares their answers minute by minute.
+import ./calendar { Calendar, ClassHours, Dates, Weekday }
+import ./clock { ClockTime, Hours, Span }
+import ./law { Band, Law }
+import ./limits { Teen }
+import ./model { Ages, Day, World, day_count, first_covered, last_covered }
+import ./rulebook { Rulebook }
+import ./timeline { Shift }
+
+fn band(ages: Ages) -> Band {
+  Band {
+    from_age: u8(ages.from),
+    school_day: Hours { minutes: ages.daily[1] },
+    other_day: Hours { minutes: ages.daily[0] },
+    school_week: Hours { minutes: ages.weekly[1] },
+    other_week: Hours { minutes: ages.weekly[0] },
+    earliest_start: ClockTime { minutes: ages.earliest },
+    school_night_curfew: ClockTime { minutes: ages.curfew[1] },
+    other_night_curfew: ClockTime { minutes: ages.curfew[0] },
+  }
+}
+
+fn dates(world: World, first: Int, last: Int) -> Dates {
+  Dates { first: world.date(first), last: world.date(last) }
+}
+
+fn school(world: World) -> Calendar {
+  Calendar {
+    covers: dates(world, first_covered, last_covered),
+    terms: world.school.terms.map(days => dates(world, days.first, days.last)),
+    weekdays: Weekday.all.filter(weekday => world.school.weekdays[Int(weekday)]),
+    breaks: world.school.breaks.map(days => dates(world, days.first, days.last)),
+    holidays: world.school.holidays.map(day => world.date(day)),
+    extra_days: world.school.extra_days.map(day => world.date(day)),
+    class_hours: world.school.classes.map(classes => ClassHours {
+      start: ClockTime { minutes: classes.start },
+      end: ClockTime { minutes: classes.end },
+    }),
+  }
+}
+
+fn rulebook(world: World) -> Rulebook {
+  law = Law { bands: world.bands.map(band), week_starts_on: world.week_starts_on }
+  Rulebook(law, Teen { born: world.born(), school: school(world) }, dates(world, 0, day_count - 1))
+}
+
+fn shifts(world: World) -> List<Shift> {
+  List.filled_by(world.jobs.size, id => {
+    job = world.jobs[id]
+    midnight = world.date(job.day).day_number() * 1440
+    Shift { id, span: Span { start: midnight + job.start, end: midnight + job.end } }
+  })
+}
+
+fn minutes_of(world: World, span: Span) -> List<Int> {
+  origin = world.date(0).day_number() * 1440
+  List.filled_by(span.end - span.start, i => span.start - origin + i)
+}
+
+fn compare_marks(world: World) {
+  marked = rulebook(world).check(shifts(world)).flat_map(mark => {
+    minutes_of(world, mark.part.span).map(minute => (minute, Int(mark.part.id), mark.rule))
+  })
+
+  expected = world.marks()
+  expect Set.of(marked) == Set.of(expected)
+  expect marked.size == expected.size
+}
+
+fn compare_trim(world: World) {
+  rules = rulebook(world)
+  trimmed = rules.trim(shifts(world))
+  expect trimmed.flat_map(part => minutes_of(world, part.span).map(at => (at, Int(part.id))))
+    == world.kept()
+  expect rules.check(trimmed).is_empty()
+}
+
+fn compare_room(world: World, day: Day) {
+  room = rulebook(world).room(shifts(world))[day]
+  expect (Int(room.minutes), room.open.flat_map(span => minutes_of(world, span))) == world.room(day)
+}
+
+test "the marks are the model's" (world: World) { compare_marks(world) }
+
+test "a trim keeps every minute that can be kept, from the earliest on" (world: World) {
+  compare_trim(world)
+}
+
+test "a day's room is as much as the model can add to it" (world: World, day: Day) {
+  compare_room(world, day)
+}
