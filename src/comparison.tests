@@ -1,4 +1,5 @@
 // Gives the model's worlds to the library, and compares their answers minute by minute.
+import ./busy { busy_world }
 import ./calendar { Calendar, ClassHours, Dates, Weekday }
 import ./clock { ClockTime, Hours, Span }
 import ./law { Band, Law }
@@ -87,5 +88,12 @@ test "a trim keeps every minute that can be kept, from the earliest on" (world: 
 }
 
 test "a day's room is as much as the model can add to it" (world: World, day: Day) {
+  compare_room(world, day)
+}
+
+test "the marks, the trim and the room are the model's in a busy world" (seed: u64, day: Day) {
+  world = busy_world(seed)
+  compare_marks(world)
+  compare_trim(world)
   compare_room(world, day)
 }
