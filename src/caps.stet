@@ -18,11 +18,14 @@ pub data Cap { rule: Rule, window: Span, allowance: Size }
 
 // What it means for work to keep to a date's limits. The sums are over all shifts together.
 pub spec fn keeps_to(shifts: [Shift], day: DayLimits) -> Bool {
+  if day.weekly is some(weekly) and worked(shifts, day.week.start, day.week.end) > weekly.minutes {
+    return false
+  }
+
   start = clock.midnight(day.date)
   end = start + minutes_per_day
   allowed = day.allowed else return worked(shifts, start, end) == 0
   worked(shifts, start, end) <= allowed.daily.minutes
-    and worked(shifts, day.week.start, day.week.end) <= allowed.weekly.minutes
     and worked(shifts, start + allowed.curfew.minutes, end) == 0
     and worked(
       shifts,
@@ -58,11 +61,14 @@ fn caps_on(day: DayLimits) -> List<Cap> {
 
   date = day.date
   whole = clock.whole_day(date)
-  allowed = day.allowed else return [Cap { rule: :too_young, window: whole, allowance: 0 }]
-  var caps: List<Cap> = [
-    Cap { rule: :over_daily(allowed.daily), window: whole, allowance: allowed.daily.minutes },
-    Cap { rule: :over_weekly(allowed.weekly), window: day.week, allowance: allowed.weekly.minutes },
-  ]
+  var caps = List<Cap>()
+  if day.weekly is some(weekly) {
+    caps.push(Cap { rule: :over_weekly(weekly), window: day.week, allowance: weekly.minutes })
+  }
+
+  allowed = day.allowed else return caps + [Cap { rule: :too_young, window: whole, allowance: 0 }]
+  daily = allowed.daily
+  caps.push(Cap { rule: :over_daily(daily), window: whole, allowance: daily.minutes })
   earliest = allowed.earliest_start
   ban(edit caps, :too_early(earliest), allowed.last_night_ends.on(date), earliest.on(date))
   ban(edit caps, :after_curfew(allowed.curfew), allowed.curfew.on(date), whole.end)

@@ -40,9 +40,18 @@ fn school(world: World) -> Calendar {
   }
 }
 
-fn rulebook(world: World) -> Rulebook {
+fn rulebook(world: World, first_day: Int, last_day: Int) -> Rulebook {
   law = Law { bands: world.bands.map(band), week_starts_on: world.week_starts_on }
-  Rulebook(law, Teen { born: world.born(), school: school(world) }, dates(world, 0, day_count - 1))
+  teen = Teen { born: world.born(), school: school(world) }
+  Rulebook(law, teen, dates(world, first_day, last_day))
+}
+
+// The answers mustn't depend on which dates a rulebook is for, so long as they hold the shifts. The
+// command's run from the first shift to the last.
+fn widest_and_narrowest(world: World) -> List<Rulebook> {
+  first_day = world.jobs.map(job => job.day).min() else 0
+  last_day = world.jobs.map(job => job.day + (job.end - 1) / 1440).max() else 0
+  [rulebook(world, 0, day_count - 1), rulebook(world, first_day, last_day)]
 }
 
 fn shifts(world: World) -> List<Shift> {
@@ -59,26 +68,31 @@ fn minutes_of(world: World, span: Span) -> List<Int> {
 }
 
 fn compare_marks(world: World) {
-  marked = rulebook(world).check(shifts(world)).flat_map(mark => {
-    minutes_of(world, mark.part.span).map(minute => (minute, Int(mark.part.id), mark.rule))
-  })
-
   expected = world.marks()
-  expect Set.of(marked) == Set.of(expected)
-  expect marked.size == expected.size
+  for rules in widest_and_narrowest(world) {
+    marked = rules.check(shifts(world)).flat_map(mark => {
+      minutes_of(world, mark.part.span).map(minute => (minute, Int(mark.part.id), mark.rule))
+    })
+
+    expect Set.of(marked) == Set.of(expected)
+    expect marked.size == expected.size
+  }
 }
 
 fn compare_trim(world: World) {
-  rules = rulebook(world)
-  trimmed = rules.trim(shifts(world))
-  expect trimmed.flat_map(part => minutes_of(world, part.span).map(at => (at, Int(part.id))))
-    == world.kept()
-  expect rules.check(trimmed).is_empty()
+  expected = world.kept()
+  for rules in widest_and_narrowest(world) {
+    trimmed = rules.trim(shifts(world))
+    expect trimmed.flat_map(part => minutes_of(world, part.span).map(at => (at, Int(part.id))))
+      == expected
+    expect rules.check(trimmed).is_empty()
+  }
 }
 
 fn compare_room(world: World, day: Day) {
-  room = rulebook(world).room(shifts(world))[day]
+  room = rulebook(world, 0, day_count - 1).room(shifts(world))[day]
   expect (Int(room.minutes), room.open.flat_map(span => minutes_of(world, span))) == world.room(day)
+  expect rulebook(world, day, day).room(shifts(world)) == [room]
 }
 
 test "the marks are the model's" (world: World) { compare_marks(world) }

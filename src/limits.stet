@@ -13,12 +13,12 @@ pub data DayLimits {
   is_school_night: Bool,  // The next day is a school day.
   is_school_week: Bool,
   week: Span,
+  weekly: Hours?,       // This is none for someone who is too young to work all that week.
   allowed: Allowance?,  // This is none for someone who is too young to work.
 }
 
 pub data Allowance {
   daily: Hours,
-  weekly: Hours,
   earliest_start: ClockTime,
   curfew: ClockTime,
   // If the evening before had a curfew after midnight, work may go on until then. Else it's 00:00.
@@ -111,24 +111,23 @@ pub fn limits_on(law: Law, teen: Teen, date: Date) -> DayLimits fails NotCovered
   }
 
   // No date in the week is given a looser weekly limit than its own band has.
-  claim if succeeds
-      and result.allowed is some(allowed)
-      and calendar.week_of(date, law.week_starts_on) is some(week) {
+  claim if succeeds and calendar.week_of(date, law.week_starts_on) is some(week) {
     every day in week {
       if law.band_on(teen.born, day) is some(band) {
-        allowed.weekly.minutes
-          <= (if result.is_school_week { band.school_week } else { band.other_week }).minutes
+        result.weekly is some(weekly)
+          and weekly.minutes
+            <= (if result.is_school_week { band.school_week } else { band.other_week }).minutes
       }
     }
   }
 
   // Nor is it stricter than all of them.
   claim if succeeds
-      and result.allowed is some(allowed)
+      and result.weekly is some(weekly)
       and calendar.week_of(date, law.week_starts_on) is some(week) {
     any day in week {
       law.band_on(teen.born, day) is some(band)
-        and allowed.weekly == if result.is_school_week { band.school_week } else { band.other_week }
+        and weekly == if result.is_school_week { band.school_week } else { band.other_week }
     }
   }
 
@@ -140,8 +139,6 @@ pub fn limits_on(law: Law, teen: Teen, date: Date) -> DayLimits fails NotCovered
 
   allowed = law.band_on(teen.born, date).map(band => Allowance {
     daily: if is_school_day { band.school_day } else { band.other_day },
-    weekly: strictest_weekly(law, teen.born, week, is_school_week)
-      else panic("the date is in its own week, and has a band"),
     earliest_start: band.earliest_start,
     curfew: curfew(band, is_school_night),
     last_night_ends: last_night_ends(law, teen.born, date, is_school_day),
@@ -155,6 +152,7 @@ pub fn limits_on(law: Law, teen: Teen, date: Date) -> DayLimits fails NotCovered
     is_school_night,
     is_school_week,
     week: Span { start: clock.midnight(week[0]), end: clock.whole_day(week[6]).end },
+    weekly: strictest_weekly(law, teen.born, week, is_school_week),
     allowed,
   }
 }

@@ -27,24 +27,25 @@ test "the curfew goes by the next day, and not by the day itself" {
 }
 
 test "a weekend belongs to its school week" {
-  expect allowed(fourteen, "2027-02-14").weekly == hours("18:00")
-  expect allowed(fourteen, "2027-02-15").weekly == hours("40:00")
+  expect limits_for(fourteen, "2027-02-14").weekly == hours("18:00")
+  expect limits_for(fourteen, "2027-02-15").weekly == hours("40:00")
   from_sunday = Law { ..local_law(), week_starts_on: :sunday }
-  expect allowed(fourteen, "2027-02-14", from_sunday).weekly == hours("40:00")
+  expect limits_for(fourteen, "2027-02-14", from_sunday).weekly == hours("40:00")
 }
 
 test "daily limits loosen on the birthday, and the weekly one in the next week" {
   eve = allowed(turns_16_on_jan_13, "2027-01-12")
   birthday = allowed(turns_16_on_jan_13, "2027-01-13")
-  expect (eve.daily, eve.curfew, eve.weekly) == (hours("3:00"), at("19:00"), hours("18:00"))
+  expect (eve.daily, eve.curfew) == (hours("3:00"), at("19:00"))
+  expect limits_for(turns_16_on_jan_13, "2027-01-12").weekly == hours("18:00")
   expect (birthday.daily, birthday.curfew) == (hours("4:00"), at("22:00"))
-  expect allowed(turns_16_on_jan_13, "2027-01-17").weekly == hours("18:00")
-  expect allowed(turns_16_on_jan_13, "2027-01-18").weekly == hours("28:00")
+  expect limits_for(turns_16_on_jan_13, "2027-01-17").weekly == hours("18:00")
+  expect limits_for(turns_16_on_jan_13, "2027-01-18").weekly == hours("28:00")
 }
 
 test "the birthday's week has the stricter limit even if that's the older band's" {
   odd = Law { bands: [from_14(), Band { ..from_16(), school_week: hours("10:00") }] }
-  expect allowed(turns_16_on_jan_13, "2027-01-11", odd).weekly == hours("10:00")
+  expect limits_for(turns_16_on_jan_13, "2027-01-11", odd).weekly == hours("10:00")
 }
 
 test "a curfew after midnight runs into the next date, but not from the eve of the birthday" {
@@ -55,7 +56,13 @@ test "a curfew after midnight runs into the next date, but not from the eve of t
 
 test "work may start on the birthday of the youngest band" {
   expect limits_for("2013-01-13", "2027-01-12").allowed is none
-  expect allowed("2013-01-13", "2027-01-13").weekly == hours("18:00")
+  expect limits_for("2013-01-13", "2027-01-13").weekly == hours("18:00")
+  expect limits_for("2013-01-13", "2027-01-13").allowed is not none
+}
+
+test "the week of that birthday has its limit from its first day" {
+  expect limits_for("2013-01-13", "2027-01-10").weekly is none
+  expect limits_for("2013-01-13", "2027-01-11").weekly == hours("18:00")
 }
 
 test "a date is refused if its limits depend on one that the calendar doesn't cover" {

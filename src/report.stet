@@ -30,10 +30,11 @@ fn school_column(day: DayLimits) -> Text {
 }
 
 fn limit_columns(day: DayLimits) -> List<Text> {
-  allowed = day.allowed else return ["0:00", "-", "too young to work"]
+  (some(allowed), some(weekly)) =
+    (day.allowed, day.weekly) else return ["0:00", "-", "too young to work"]
   var times = "{allowed.earliest_start}-{allowed.curfew}"
   if allowed.class_hours is some(class) { times.add(", not {class.start}-{class.end}") }
-  ["{allowed.daily}", "{allowed.weekly}", times]
+  ["{allowed.daily}", "{weekly}", times]
 }
 
 pub fn limits_table(staff: Roster, members: [Size], dates: Dates) -> Text {

@@ -68,6 +68,15 @@ test "a shift that's fine on the birthday is marked the day before" {
     == [(shift(0, "12 19:00 21:00"), :after_curfew(at("19:00")))]
 }
 
+test "work just before the first legal birthday has the same marks, whatever the rulebook's dates" {
+  teen = Teen { born: date("2013-01-13"), school: lincoln_high() }
+  rules = Rulebook(local_law(), teen, dates("2027-01-11", each("2027-01-11", "2027-01-13")))
+  expect rules.check(numbered(["11 04:00 23:00"])) == [
+    Violation { part: shift(0, "11 04:00 23:00"), rule: :too_young },
+    Violation { part: shift(0, "11 22:00 23:00"), rule: :over_weekly(hours("18:00")) },
+  ]
+}
+
 test "a shift outside the rulebook's dates is refused, and not passed" {
   expect marks(fourteen, ["11 16:00 17:00", "31 23:00 24:01"]) fails OutsidePeriod { id: 1 }
 }
