@@ -1,7 +1,10 @@
 // These tests run the real main on a simulated machine, with the files in example/.
 import csv
 import server/scenarios { CommandResult, run_command, write_file }
+import ./busy { busy_world }
 import ./clock
+import ./model { Day, World }
+import ./model_files { day_in, minutes_in, minutes_on, table_rows }
 
 const setup: Str = embed "../example/setup.json"
 const bakery: Str = embed "../example/bakery.csv"
@@ -188,5 +191,62 @@ test "a damaged file is answered or refused, with no crash" (
     for command in ["check", "trim", "room --from 2027-01-11 --to 2027-01-17"] {
       expect run_command("{command} setup.json cinema.csv").exit_code <= 2
     }
+  })
+}
+
+const world_files = "setup.json a.csv b.csv c.csv --teen Zoë"
+
+fn with_world(world: World, scene: fn()) {
+  [a, b, c] = model_files.shift_files(world)
+  files = [("setup.json", model_files.setup_file(world)), ("a.csv", a), ("b.csv", b), ("c.csv", c)]
+  scenarios.run(main, autostart: false, files: files.map(x => (x.0, x.1.bytes)), scene)
+}
+
+fn job_of(row: [Text]) -> Int { row[1].to_int() else panic("an employer's name is a number") }
+
+test "check prints the model's marks" (seed: u64) with scenarios {
+  world = busy_world(seed)
+  expected = world.marks().map(((minute, id, rule)) => (minute, id, model_files.wording(rule)))
+  with_world(world, () => {
+    answer = run_command("check {world_files}")
+    marked = table_rows(answer.stdout).flat_map(row => {
+      minutes_on(day_in(world, row[2]), row[4]).map(minute => (minute, job_of(row), row[5]))
+    })
+
+    expect marked.sorted() == expected.sorted()
+    expect answer.exit_code == if expected.is_empty() { 0 } else { 1 }
+  })
+}
+
+test "trim keeps what the model keeps, in its table and in its file" (seed: u64) with scenarios {
+  world = busy_world(seed)
+  kept = world.kept()
+  var expected = List<(Int, Int, List<Int>)>()
+  for id, job in world.jobs {
+    minutes = kept.filter(entry => entry.1 == id).map(entry => entry.0)
+    cut = job.end - job.start - minutes.size
+    if cut > 0 { expected.push((id, cut, minutes)) }
+  }
+
+  with_world(world, () => {
+    suggested = table_rows(run_command("trim {world_files}").stdout)
+      .map(row => (job_of(row), minutes_in(row[4]), minutes_on(day_in(world, row[2]), row[5])))
+    expect suggested.sorted() == expected
+
+    written = csv.rows(run_command("trim {world_files} --csv").stdout, ',')[1..].flat_map(row => {
+      minutes_on(day_in(world, row[2]), "{row[3]}-{row[4]}").map(minute => (minute, job_of(row)))
+    })
+
+    expect written == kept
+  })
+}
+
+test "room prints the model's room" (seed: u64, day: Day) with scenarios {
+  world = busy_world(seed)
+  with_world(world, () => {
+    answer = run_command("room {world_files} --from {world.date(0)} --to {world.date(day)}")
+    rows = table_rows(answer.stdout)
+    expect rows.size == day + 1 and day_in(world, rows[day][1]) == day
+    expect (minutes_in(rows[day][2]), minutes_on(day, rows[day][3])) == world.room(day)
   })
 }
