@@ -7,7 +7,24 @@ pub type Weekday = monday | tuesday | wednesday | thursday | friday | saturday |
 // The dates from `first` to `last`, including both.
 pub data Dates { first: Date, last: Date } where first <= last, "`last` is before `first`"
 
-pub fn Dates.has(self, date: Date) -> Bool { @first <= date <= @last }
+pub fn Dates.has(self, date: Date) -> Bool {
+  claim result == (@first.day_number() <= date.day_number() <= @last.day_number())
+
+  @first <= date <= @last
+}
+
+// Days are numbered from Thursday 1970-01-01.
+pub spec fn falls_on(date: Date, weekday: Weekday) -> Bool {
+  date.day_number().floor_mod(7) == match weekday {
+    :thursday => 0
+    :friday => 1
+    :saturday => 2
+    :sunday => 3
+    :monday => 4
+    :tuesday => 5
+    :wednesday => 6
+  }
+}
 
 pub data ClassHours { start: ClockTime, end: ClockTime }
   where start.minutes < end.minutes <= clock.minutes_per_day, "must end after it starts, by 24:00"
@@ -24,7 +41,14 @@ pub data Calendar {
 
 // Returns none if the calendar doesn't cover the date.
 pub fn Calendar.is_school_day(self, date: Date) -> Bool? {
+  spec is_usual = (any term in @terms { term.has(date) })
+    and (any weekday in @weekdays { falls_on(date, weekday) })
+  spec is_closed = @holidays.has(date) or any dates in @breaks { dates.has(date) }
+
   claim (result is none) == not @covers.has(date)
+  claim if result is some(has_school) {
+    has_school == (@extra_days.has(date) or (is_usual and not is_closed))
+  }
 
   if not @covers.has(date) { return none }
   if @extra_days.has(date) { return true }
@@ -43,8 +67,9 @@ pub fn Calendar.has_school_in(self, week: [Date]) -> Bool? {
 
 // Returns the seven dates of the week that `date` is in, or none at the very ends of Date's range.
 pub fn week_of(date: Date, starts_on: Weekday) -> List<Date>? {
+  claim if 0 < date.year < 9999 { result is not none }
   claim if result is some(week) {
-    week.size == 7 and week.has(date) and week[0].weekday() == Int(starts_on) + 1
+    week.size == 7 and week.has(date) and falls_on(week[0], starts_on)
   }
 
   claim if result is some(week) {

@@ -13,9 +13,17 @@ pub fn Span.minutes(self) -> Int { @end - @start }
 
 pub fn Span.has(self, minute: Int) -> Bool { @start <= minute < @end }
 
-pub fn Span.contains(self, other: Span) -> Bool { @start <= other.start and other.end <= @end }
+pub fn Span.contains(self, other: Span) -> Bool {
+  claim result == (@has(other.start) and @has(other.end - 1))
 
-pub fn Span.overlaps(self, other: Span) -> Bool { @start < other.end and other.start < @end }
+  @start <= other.start and other.end <= @end
+}
+
+pub fn Span.overlaps(self, other: Span) -> Bool {
+  claim result == (@has(other.start) or other.has(@start))
+
+  @start < other.end and other.start < @end
+}
 
 // Returns none if there's no minute from `start` to `end`.
 pub fn span_between(start: Minute, end: Minute) -> Span? {
@@ -26,9 +34,17 @@ pub fn Span.shared_with(self, other: Span) -> Span? {
   span_between(max(@start, other.start), min(@end, other.end))
 }
 
-pub fn midnight(date: Date) -> Minute { date.day_number() * minutes_per_day }
+pub fn midnight(date: Date) -> Minute {
+  claim result == date.day_number() * 24 * 60
+
+  date.day_number() * minutes_per_day
+}
 
 pub fn whole_day(date: Date) -> Span {
+  claim every minute: Int {
+    result.has(minute) == (minute.floor_div(24 * 60) == date.day_number())
+  }
+
   Span { start: midnight(date), end: midnight(date) + minutes_per_day }
 }
 

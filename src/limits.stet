@@ -67,6 +67,14 @@ pub fn limits_on(law: Law, teen: Teen, date: Date) -> DayLimits fails NotCovered
 
   claim if succeeds { result.week.minutes() == 7 * minutes_per_day }
 
+  // A date is answered whenever the calendar says enough about it.
+  claim succeeds
+    == (teen.school.covers.has(date)
+      and date.plus_days(1) is some(tomorrow)
+      and teen.school.covers.has(tomorrow)
+      and calendar.week_of(date, law.week_starts_on) is some(week)
+      and teen.school.has_school_in(week) is not none)
+
   // Nothing is guessed about a date that the calendar doesn't cover.
   claim if succeeds { teen.school.is_school_day(date) == result.is_school_day }
   claim if succeeds {
@@ -79,6 +87,8 @@ pub fn limits_on(law: Law, teen: Teen, date: Date) -> DayLimits fails NotCovered
       and teen.school.has_school_in(week) == result.is_school_week
       and result.week.start == clock.midnight(week[0])
   }
+
+  claim if succeeds { result.age == age_on(teen.born, date) }
 
   // The limits are those of the band that the teenager has reached on this date.
   claim if succeeds {
@@ -108,6 +118,19 @@ pub fn limits_on(law: Law, teen: Teen, date: Date) -> DayLimits fails NotCovered
         } else {
           band.other_night_curfew
         }).minutes
+  }
+
+  // And it's allowed for as long as that curfew says.
+  claim if succeeds
+      and result.allowed is some(allowed)
+      and date.plus_days(-1) is some(eve)
+      and law.band_on(teen.born, eve) is some(band) {
+    minutes_per_day + allowed.last_night_ends.minutes
+      >= (if result.is_school_day {
+        band.school_night_curfew
+      } else {
+        band.other_night_curfew
+      }).minutes
   }
 
   // No date in the week is given a looser weekly limit than its own band has.

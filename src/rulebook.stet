@@ -14,6 +14,9 @@ pub type Rulebook { pub readonly period: Span, pub readonly days: List<DayLimits
   }
 
 pub fn Rulebook.new(law: Law, teen: Teen, dates: Dates) -> Rulebook fails NotCovered {
+  claim succeeds
+    == every date in dates.first.through(dates.last) { limits.limits_on(law, teen, date) succeeds }
+
   claim if succeeds {
     result.period.start == clock.midnight(dates.first)
       and result.period.end == clock.whole_day(dates.last).end
