@@ -6,7 +6,7 @@ import ./clock { Span }
 import ./law { Law }
 import ./limits { DayLimits, NotCovered, Teen }
 import ./room { Room, filling_is_safe, fits, is_safe, room_in }
-import ./timeline { Shift, are_apart, is_part_of, worked }
+import ./timeline { Shift, are_apart, is_at_work, is_part_of, worked }
 
 pub type Rulebook { pub readonly period: Span, pub readonly days: List<DayLimits>, caps: List<Cap> }
   claim every shifts: List<Shift> {
@@ -56,10 +56,6 @@ spec fn is_marked(violations: [Violation], id: Size, minute: Int, rule: Rule) ->
   any found in violations {
     found.part.id == id and found.part.span.has(minute) and found.rule == rule
   }
-}
-
-spec fn is_at_work(shifts: [Shift], id: Size, minute: Int) -> Bool {
-  any shift in shifts { shift.id == id and shift.span.has(minute) }
 }
 
 // By the end of this minute, the work in the cap's window is more than it allows.

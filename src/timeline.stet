@@ -14,6 +14,37 @@ pub spec fn worked(parts: [Shift], from: Int, to: Int) -> Int {
   parts.sum(part => minutes_of(part.span, from, to))
 }
 
+pub spec fn is_busy(shifts: [Shift], minute: Int) -> Bool {
+  any shift in shifts { shift.span.has(minute) }
+}
+
+// Like `worked`, but a minute that several shifts share counts once.
+pub spec fn time_at_work(shifts: [Shift], from: Int, to: Int) -> Int {
+  decreases to - from
+
+  if to <= from { return 0 }
+  time_at_work(shifts, from, to - 1) + if is_busy(shifts, to - 1) { 1 } else { 0 }
+}
+
+// Whether the shift at index `i` starts before the one at `j`, or with it but is listed first.
+pub spec fn comes_before(shifts: [Shift], i: Int, j: Int) -> Bool {
+  require 0 <= i < shifts.size, 0 <= j < shifts.size
+
+  (shifts[i].span.start, i) < (shifts[j].span.start, j)
+}
+
+pub spec fn is_at_work(shifts: [Shift], id: Size, minute: Int) -> Bool {
+  any shift in shifts { shift.id == id and shift.span.has(minute) }
+}
+
+pub spec fn is_double_booked(shifts: [Shift], id: Size, minute: Int) -> Bool {
+  any j, shift in shifts {
+    shift.id == id
+      and shift.span.has(minute)
+      and any i, other in shifts { other.span.has(minute) and comes_before(shifts, i, j) }
+  }
+}
+
 pub spec fn are_in_order(parts: [Shift]) -> Bool {
   every j in 0..parts.size {
     every i in 0..j { parts[i].span.end <= parts[j].span.start }
@@ -30,6 +61,26 @@ pub spec fn is_part_of(part: Shift, wholes: [Shift]) -> Bool {
   any whole in wholes { whole.id == part.id and whole.span.contains(part.span) }
 }
 
+pub proof fn one_minute(parts: [Shift], from: Int, minute: Int) {
+  require are_apart(parts), from <= minute
+  claim worked(parts, from, minute + 1)
+    == worked(parts, from, minute) + if is_busy(parts, minute) { 1 } else { 0 }
+
+  if parts.size > 0 { one_minute(parts[..parts.size - 1], from, minute) }
+}
+
+// Shifts that don't overlap add up to the time at work, and so do any that cover the same minutes.
+pub proof fn counted_once(parts: [Shift], shifts: [Shift], from: Int, to: Int) {
+  require are_apart(parts), every minute: Int { is_busy(parts, minute) == is_busy(shifts, minute) }
+  claim worked(parts, from, to) == time_at_work(shifts, from, to)
+  decreases to - from
+
+  if from < to {
+    counted_once(parts, shifts, from, to - 1)
+    one_minute(parts, from, to - 1)
+  }
+}
+
 pub type Timeline { pub readonly parts: List<Shift> }
   claim are_in_order(@parts)
 
@@ -42,10 +93,18 @@ pub fn merge(shifts: [Shift]) -> Merged {
   claim every part in result.timeline.parts { is_part_of(part, shifts) }
   claim if are_apart(shifts) { is_permutation(result.timeline.parts, shifts) }
 
-  // No minute of any shift is lost.
+  // No minute of any shift is lost, or counted twice.
   claim every minute: Int {
-    result.timeline.parts.any(part => part.span.has(minute))
-      == shifts.any(shift => shift.span.has(minute))
+    is_busy(result.timeline.parts, minute) == is_busy(shifts, minute)
+  }
+
+  claim every from: Int, to: Int {
+    worked(result.timeline.parts, from, to) == time_at_work(shifts, from, to)
+  }
+
+  // The overlaps are just the minutes that a shift shares with one that comes before it.
+  claim every id: Size, minute: Int {
+    is_at_work(result.overlaps, id, minute) == is_double_booked(shifts, id, minute)
   }
 
   sorted = shifts.sorted_by(shift => shift.span.start)
@@ -55,12 +114,27 @@ pub fn merge(shifts: [Shift]) -> Merged {
     invariant overlaps.is_empty() == are_apart(sorted[..at])
     invariant if overlaps.is_empty() { parts == sorted[..at] }
 
-    invariant every minute: Int {
-      parts.any(part => part.span.has(minute)) == sorted[..at].any(done => done.span.has(minute))
+    invariant if parts.last() is some(last) {
+      any done in sorted[..at] { done.span.end == last.span.end }
+    }
+
+    invariant every minute: Int { is_busy(parts, minute) == is_busy(sorted[..at], minute) }
+    invariant every id: Size, minute: Int {
+      is_at_work(overlaps, id, minute) == any j in 0..at {
+        sorted[j].id == id and sorted[j].span.has(minute) and is_busy(sorted[..j], minute)
+      }
     }
 
     Shift { id, span } = whole
     busy_until = if parts.last() is some(last) { last.span.end } else { span.start }
+    prove every minute: Int {
+      if span.has(minute) { is_busy(sorted[..at], minute) == (minute < busy_until) }
+    }
+
+    prove every minute: Int {
+      is_busy(sorted[..at + 1], minute) == (is_busy(sorted[..at], minute) or span.has(minute))
+    }
+
     if span_between(span.start, min(span.end, busy_until)) is some(shared) {
       overlaps.push(Shift { id, span: shared })
     }
@@ -68,6 +142,11 @@ pub fn merge(shifts: [Shift]) -> Merged {
     if span_between(max(span.start, busy_until), span.end) is some(rest) {
       parts.push(Shift { id, span: rest })
     }
+  }
+
+  prove every minute: Int { is_busy(parts, minute) == is_busy(shifts, minute) }
+  prove every from: Int, to: Int { worked(parts, from, to) == time_at_work(shifts, from, to) } by {
+    counted_once(parts, shifts, from, to)
   }
 
   Merged { timeline: Timeline { parts }, overlaps }
