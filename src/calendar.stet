@@ -80,3 +80,10 @@ pub fn week_of(date: Date, starts_on: Weekday) -> List<Date>? {
   first = try date.plus_days(-days_into_week)
   first.through(try first.plus_days(6))
 }
+
+// Two weeks are the same, or have no date in common.
+pub proof fn weeks_are_apart(date: Date, other: Date, starts_on: Weekday) {
+  claim if week_of(date, starts_on) is some(a) and week_of(other, starts_on) is some(b) {
+    a == b or (a[0].day_number() - b[0].day_number()).abs() >= 7
+  }
+}

@@ -24,7 +24,7 @@ pub data Allowance {
   // If the evening before had a curfew after midnight, work may go on until then. Else it's 00:00.
   last_night_ends: ClockTime,
   class_hours: ClassHours?,
-}
+} where earliest_start.minutes < minutes_per_day
 
 // The limits for this date can't be known, and guessing "no school" would loosen them.
 pub data NotCovered { date: Date }
@@ -178,4 +178,20 @@ pub fn limits_on(law: Law, teen: Teen, date: Date) -> DayLimits fails NotCovered
     weekly: strictest_weekly(law, teen.born, week, is_school_week),
     allowed,
   }
+}
+
+// A date has one set of limits, and a week has one limit whichever of its dates is asked about.
+pub spec fn agree(a: DayLimits, b: DayLimits) -> Bool {
+  a.week.contains(clock.whole_day(a.date))
+    and a.week.minutes() == 7 * minutes_per_day
+    and (if a.date.day_number() == b.date.day_number() { a == b })
+    and if a.week.overlaps(b.week) { a.week == b.week and a.weekly == b.weekly }
+}
+
+pub proof fn dates_agree(law: Law, teen: Teen, date: Date, other: Date) {
+  claim if limits_on(law, teen, date) returns a and limits_on(law, teen, other) returns b {
+    agree(a, b)
+  }
+
+  calendar.weeks_are_apart(date, other, law.week_starts_on)
 }

@@ -1,16 +1,24 @@
 // The library's front door: the limits on one teenager over a run of dates, and what they say about
 // that teenager's shifts.
 import ./calendar { Dates }
-import ./caps { Cap, Rule, is_within, is_within_all, keeps_to }
+import ./caps { Cap, Rule, breaks, is_spent, is_within, is_within_all, keeps_to, stand_for }
 import ./clock { Span }
 import ./law { Law }
 import ./limits { DayLimits, NotCovered, Teen }
 import ./room { Room, filling_is_safe, fits, is_safe, room_in }
-import ./timeline { Shift, are_apart, is_at_work, is_part_of, worked }
+import ./timeline { Shift, Timeline, are_apart, is_at_work, is_double_booked, is_part_of }
+import ./timeline { time_at_work, worked }
 
 pub type Rulebook { pub readonly period: Span, pub readonly days: List<DayLimits>, caps: List<Cap> }
   claim every shifts: List<Shift> {
     is_within_all(shifts, @caps) == every day in @days { keeps_to(shifts, day) }
+  }
+  claim every day in @days { stand_for(@caps, day) }
+
+  // `days` has each date of the period, in order.
+  claim @period.minutes() == @days.size * clock.minutes_per_day
+  claim every i, day in @days {
+    clock.midnight(day.date) == @period.start + i * clock.minutes_per_day
   }
 
 pub fn Rulebook.new(law: Law, teen: Teen, dates: Dates) -> Rulebook fails NotCovered {
@@ -30,6 +38,12 @@ pub fn Rulebook.new(law: Law, teen: Teen, dates: Dates) -> Rulebook fails NotCov
   }
 
   days = dates.first.through(dates.last).map(date => limits.limits_on(law, teen, date))
+  prove every a in days {
+    every b in days { limits.agree(a, b) }
+  } by {
+    limits.dates_agree(law, teen, a.date, b.date)
+  }
+
   period = Span { start: clock.midnight(dates.first), end: clock.whole_day(dates.last).end }
   Rulebook { period, caps: caps.caps_for(days), days }
 }
@@ -58,51 +72,102 @@ spec fn is_marked(violations: [Violation], id: Size, minute: Int, rule: Rule) ->
   }
 }
 
-// By the end of this minute, the work in the cap's window is more than it allows.
-spec fn is_over(shifts: [Shift], cap: Cap, minute: Int) -> Bool {
-  cap.window.has(minute) and worked(shifts, cap.window.start, minute + 1) > cap.allowance
-}
-
 // Marks the parts of shifts that break a rule, in order of time. Every scheduled minute counts
 // toward its day and week, even if it breaks another rule, so one minute may have several marks.
 pub fn Rulebook.check(self, shifts: [Shift]) -> List<Violation> fails OutsidePeriod {
   claim succeeds == every shift in shifts { @period.contains(shift.span) }
   claim if succeeds { result.is_empty() == @allows(shifts) }
-  claim if succeeds and are_apart(shifts) {
-    every id: Size, minute: Int, rule: Rule {
-      is_marked(result, id, minute, rule)
-        == (is_at_work(shifts, id, minute)
-          and any cap in @caps { cap.rule == rule and is_over(shifts, cap, minute) })
+
+  // A mark is part of a shift. Each minute has a mark for every rule that it breaks on its own
+  // date, and no other.
+  claim if succeeds {
+    every found in result { is_part_of(found.part, shifts) }
+  }
+
+  claim if succeeds {
+    every day in @days {
+      every id: Size, minute: Int, rule: Rule {
+        if clock.whole_day(day.date).has(minute) {
+          is_marked(result, id, minute, rule)
+            == if rule is :overlap {
+              is_double_booked(shifts, id, minute)
+            } else {
+              is_at_work(shifts, id, minute) and breaks(shifts, day, rule, minute)
+            }
+        }
+      }
     }
   }
 
   @refuse_outside(shifts)
-  merged = timeline.merge(shifts)
-  var violations = merged.overlaps.map(part => Violation { part, rule: :overlap })
-  for at, cap in @caps {
-    invariant violations.is_empty() == (are_apart(shifts) and is_within_all(shifts, @caps[..at]))
-    invariant if are_apart(shifts) {
-      every id: Size, minute: Int, rule: Rule {
-        is_marked(violations, id, minute, rule)
-          == (is_at_work(shifts, id, minute)
-            and any done in @caps[..at] { done.rule == rule and is_over(shifts, done, minute) })
-      }
-    }
+  var violations = marks_by_cap(shifts, @caps)
+  violations.sort_by(violation => (violation.part.span.start, violation.part.id))
+  proof caps.spent_caps_are_broken_rules(shifts, @caps, @days)
+  violations
+}
 
-    tail = merged.timeline.excess(cap.window, cap.allowance) else continue
-    prove if are_apart(shifts) {
-      every minute: Int { tail.has(minute) == is_over(shifts, cap, minute) }
-    }
-
-    violations.append(mark(shifts, tail, cap.rule))
+fn marks_by_cap(shifts: [Shift], all_caps: [Cap]) -> List<Violation> {
+  claim result.is_empty() == (are_apart(shifts) and is_within_all(shifts, all_caps))
+  claim every found in result { is_part_of(found.part, shifts) }
+  claim every id: Size, minute: Int, rule: Rule {
+    is_marked(result, id, minute, rule)
+      == ((rule is :overlap and is_double_booked(shifts, id, minute))
+        or (is_at_work(shifts, id, minute) and is_spent(shifts, all_caps, rule, minute)))
   }
 
-  violations.sort_by(violation => (violation.part.span.start, violation.part.id))
+  merged = timeline.merge(shifts)
+  var violations = merged.overlaps.map(part => Violation { part, rule: :overlap })
+  for at, cap in all_caps {
+    invariant violations.is_empty() == (are_apart(shifts) and is_within_all(shifts, all_caps[..at]))
+    invariant every found in violations { is_part_of(found.part, shifts) }
+    invariant every id: Size, minute: Int, rule: Rule {
+      is_marked(violations, id, minute, rule)
+        == ((rule is :overlap and is_double_booked(shifts, id, minute))
+          or (is_at_work(shifts, id, minute) and is_spent(shifts, all_caps[..at], rule, minute)))
+    }
+
+    violations.append(marks_over(shifts, merged.timeline, cap))
+  }
+
   violations
+}
+
+fn marks_over(shifts: [Shift], work: Timeline, cap: Cap) -> List<Violation> {
+  proved require every from: Int, to: Int {
+    worked(work.parts, from, to) == time_at_work(shifts, from, to)
+  }
+
+  proved require if are_apart(shifts) { is_permutation(work.parts, shifts) }
+  claim if are_apart(shifts) { result.is_empty() == is_within(shifts, cap) }
+  claim every found in result { is_part_of(found.part, shifts) }
+  claim every id: Size, minute: Int, rule: Rule {
+    is_marked(result, id, minute, rule)
+      == (is_at_work(shifts, id, minute)
+        and rule == cap.rule
+        and cap.window.has(minute)
+        and time_at_work(shifts, cap.window.start, minute) >= cap.allowance)
+  }
+
+  prove every minute: Int {
+    if cap.window.has(minute) and timeline.is_busy(shifts, minute) {
+      worked(work.parts, cap.window.start, minute + 1)
+        == time_at_work(shifts, cap.window.start, minute) + 1
+    }
+  }
+
+  tail = work.excess(cap.window, cap.allowance) else return []
+  prove every minute: Int {
+    tail.has(minute)
+      == (cap.window.has(minute)
+        and worked(work.parts, cap.window.start, minute + 1) > cap.allowance)
+  }
+
+  mark(shifts, tail, cap.rule)
 }
 
 fn mark(shifts: [Shift], tail: Span, rule: Rule) -> List<Violation> {
   claim result.is_empty() == (worked(shifts, tail.start, tail.end) == 0)
+  claim every found in result { is_part_of(found.part, shifts) }
   claim every id: Size, minute: Int, other: Rule {
     is_marked(result, id, minute, other)
       == (is_at_work(shifts, id, minute) and other == rule and tail.has(minute))

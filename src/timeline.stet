@@ -20,6 +20,7 @@ pub spec fn is_busy(shifts: [Shift], minute: Int) -> Bool {
 
 // Like `worked`, but a minute that several shifts share counts once.
 pub spec fn time_at_work(shifts: [Shift], from: Int, to: Int) -> Int {
+  claim result >= 0
   decreases to - from
 
   if to <= from { return 0 }
@@ -91,6 +92,7 @@ pub data Merged { timeline: Timeline, overlaps: List<Shift> }
 pub fn merge(shifts: [Shift]) -> Merged {
   claim result.overlaps.is_empty() == are_apart(shifts)
   claim every part in result.timeline.parts { is_part_of(part, shifts) }
+  claim every part in result.overlaps { is_part_of(part, shifts) }
   claim if are_apart(shifts) { is_permutation(result.timeline.parts, shifts) }
 
   // No minute of any shift is lost, or counted twice.
