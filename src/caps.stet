@@ -177,6 +177,17 @@ fn caps_on(day: DayLimits) -> List<Cap> {
   caps
 }
 
+// A cap that allows any work is either inside each later one, or apart from it.
+pub spec fn are_nested(caps: [Cap]) -> Bool {
+  every j in 0..caps.size {
+    every i in 0..j {
+      caps[i].allowance == 0
+        or caps[j].window.contains(caps[i].window)
+        or not caps[j].window.overlaps(caps[i].window)
+    }
+  }
+}
+
 // Returns the caps with the narrowest first: hours that are banned, then days, then weeks. Trimming
 // in that order cuts the least, since what one cut removes no longer counts toward a wider cap.
 pub fn caps_for(days: [DayLimits]) -> List<Cap> {
@@ -185,6 +196,7 @@ pub fn caps_for(days: [DayLimits]) -> List<Cap> {
   }
 
   claim every day in days { stand_for(result, day) }
+  claim are_nested(result)
   claim every shifts: List<Shift> {
     is_within_all(shifts, result) == every day in days { keeps_to(shifts, day) }
   }
@@ -212,6 +224,10 @@ pub fn caps_for(days: [DayLimits]) -> List<Cap> {
 
   caps.sort_by(cap => cap.window.minutes())
   caps.dedup()  // Each day of a week gives that week's cap.
+  prove every j in 0..caps.size {
+    every i in 0..j { caps[i].window.minutes() <= caps[j].window.minutes() }
+  }
+
   prove every cap in caps {
     any source in days { comes_from(cap, source) }
   }

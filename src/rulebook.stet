@@ -1,19 +1,21 @@
 // The library's front door: the limits on one teenager over a run of dates, and what they say about
 // that teenager's shifts.
 import ./calendar { Dates }
-import ./caps { Cap, Rule, breaks, is_spent, is_within, is_within_all, keeps_to, stand_for }
+import ./caps {
+  Cap, Rule, are_nested, breaks, is_spent, is_within, is_within_all, keeps_to, stand_for,
+}
 import ./clock { Span }
 import ./law { Law }
 import ./limits { DayLimits, NotCovered, Teen }
 import ./room { Room, filling_is_safe, fits, is_safe, room_in }
 import ./timeline { Shift, Timeline, are_apart, is_at_work, is_double_booked, is_part_of }
-import ./timeline { time_at_work, worked }
+import ./timeline { is_busy, time_at_work, worked }
 
 pub type Rulebook { pub readonly period: Span, pub readonly days: List<DayLimits>, caps: List<Cap> }
   claim every shifts: List<Shift> {
     is_within_all(shifts, @caps) == every day in @days { keeps_to(shifts, day) }
   }
-  claim every day in @days { stand_for(@caps, day) }
+  claim are_nested(@caps) and every day in @days { stand_for(@caps, day) }
 
   // `days` has each date of the period, in order.
   claim @period.minutes() == @days.size * clock.minutes_per_day
@@ -149,7 +151,7 @@ fn marks_over(shifts: [Shift], work: Timeline, cap: Cap) -> List<Violation> {
   }
 
   prove every minute: Int {
-    if cap.window.has(minute) and timeline.is_busy(shifts, minute) {
+    if cap.window.has(minute) and is_busy(shifts, minute) {
       worked(work.parts, cap.window.start, minute + 1)
         == time_at_work(shifts, cap.window.start, minute) + 1
     }
@@ -191,15 +193,50 @@ pub fn Rulebook.trim(self, shifts: [Shift]) -> List<Shift> fails OutsidePeriod {
 
   claim if succeeds and @allows(shifts) { is_permutation(result, shifts) }
 
+  // A minute is only cut if it would break one of its date's limits, after the minutes that are
+  // kept.
+  claim if succeeds {
+    every day in @days {
+      every minute: Int {
+        if clock.whole_day(day.date).has(minute)
+            and is_busy(shifts, minute)
+            and not is_busy(result, minute) {
+          any rule: Rule { breaks(result, day, rule, minute) }
+        }
+      }
+    }
+  }
+
   @refuse_outside(shifts)
   var work = timeline.merge(shifts).timeline
   for at, cap in @caps {
     invariant is_within_all(work.parts, @caps[..at])
     invariant if @allows(shifts) { is_permutation(work.parts, shifts) }
+    invariant every minute: Int {
+      if is_busy(shifts, minute) and not is_busy(work.parts, minute) {
+        any done in @caps[..at] {
+          done.window.has(minute)
+            and worked(work.parts, done.window.start, minute) >= done.allowance
+        }
+      }
+    }
 
     work.cut_down(cap.window, cap.allowance)
   }
 
+  prove every from: Int, to: Int {
+    worked(work.parts, from, to) == time_at_work(work.parts, from, to)
+  } by {
+    timeline.counted_once(work.parts, work.parts, from, to)
+  }
+
+  prove every minute: Int {
+    if is_busy(shifts, minute) and not is_busy(work.parts, minute) {
+      any cap in @caps { is_spent(work.parts, @caps, cap.rule, minute) }
+    }
+  }
+
+  proof caps.spent_caps_are_broken_rules(work.parts, @caps, @days)
   work.parts
 }
 

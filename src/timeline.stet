@@ -207,8 +207,16 @@ pub fn Timeline.remove(edit self, gap: Span) {
       == worked(old @parts, from, to) - worked(old @parts, max(from, gap.start), min(to, gap.end))
   }
 
+  claim every minute: Int {
+    is_busy(@parts, minute) == (is_busy(old @parts, minute) and not gap.has(minute))
+  }
+
   var kept = List<Shift>()
   for at, whole in @parts {
+    invariant every minute: Int {
+      is_busy(kept, minute) == (is_busy(@parts[..at], minute) and not gap.has(minute))
+    }
+
     invariant every from: Int, to: Int {
       worked(kept, from, to)
         == worked(@parts[..at], from, to)
@@ -235,6 +243,19 @@ pub fn Timeline.cut_down(edit self, window: Span, allowance: Size) {
   claim every from: Int, to: Int { worked(@parts, from, to) <= worked(old @parts, from, to) }
   claim every part in @parts { is_part_of(part, old @parts) }
   claim if worked(old @parts, window.start, window.end) <= allowance { @parts == old @parts }
+
+  // Nothing is cut outside the window, or before its allowance is used up.
+  claim every minute: Int {
+    if is_busy(old @parts, minute) and not is_busy(@parts, minute) {
+      window.has(minute) and worked(@parts, window.start, minute) >= allowance
+    }
+  }
+
+  claim every from: Int, to: Int {
+    if to <= window.start or window.end <= from or worked(@parts, window.start, to) < allowance {
+      worked(@parts, from, to) == worked(old @parts, from, to)
+    }
+  }
 
   if @excess(window, allowance) is some(tail) { @remove(tail) }
 }
