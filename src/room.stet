@@ -1,7 +1,7 @@
 // Works out how much more work a day could hold.
 import ./caps { Cap, is_within, is_within_all }
 import ./clock { Span }
-import ./timeline { Shift, Timeline, are_apart, worked }
+import ./timeline { Shift, Timeline, are_apart, total_minutes, worked }
 
 // Up to `minutes` more may be worked, anywhere in the `open` times. A week's days share what's left
 // of its limit, so this holds for one day at a time.
@@ -9,11 +9,9 @@ pub data Room { minutes: Size, open: List<Span> }
 
 // The extra shifts are all in the open times, and come to no more than the room's minutes.
 pub spec fn fits(extra: [Shift], room: Room) -> Bool {
-  are_apart(extra)
-    and extra.sum(shift => shift.span.end - shift.span.start) <= room.minutes
-    and every shift in extra {
-      any span in room.open { span.contains(shift.span) }
-    }
+  are_apart(extra) and total_minutes(extra) <= room.minutes and every shift in extra {
+    any span in room.open { span.contains(shift.span) }
+  }
 }
 
 // Filling the room can't take the work past this cap, wherever in the open times that's done.

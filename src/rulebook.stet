@@ -1,15 +1,17 @@
 // The library's front door: the limits on one teenager over a run of dates, and what they say about
 // that teenager's shifts.
+part proofs/trims
+
 import ./calendar { Dates }
 import ./caps {
   Cap, Rule, are_nested, breaks, is_spent, is_within, is_within_all, keeps_to, stand_for,
 }
-import ./clock { Span }
+import ./clock { Minute, Span }
 import ./law { Law }
 import ./limits { DayLimits, NotCovered, Teen }
 import ./room { Room, filling_is_safe, fits, is_safe, room_in }
 import ./timeline { Shift, Timeline, are_apart, is_at_work, is_double_booked, is_part_of }
-import ./timeline { is_busy, time_at_work, worked }
+import ./timeline { is_busy, time_at_work, total_minutes, worked }
 
 pub type Rulebook { pub readonly period: Span, pub readonly days: List<DayLimits>, caps: List<Cap> }
   claim every shifts: List<Shift> {
@@ -238,10 +240,6 @@ pub fn Rulebook.trim(self, shifts: [Shift]) -> List<Shift> fails OutsidePeriod {
 
   proof caps.spent_caps_are_broken_rules(work.parts, @caps, @days)
   work.parts
-}
-
-pub proof fn trims_leave_no_violation(rulebook: Rulebook, shifts: [Shift]) {
-  claim if rulebook.trim(shifts) returns trimmed { rulebook.check(trimmed).is_empty() }
 }
 
 // Returns how much more work each of `days` could hold, beside the shifts as they stand. Pass the

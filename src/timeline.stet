@@ -14,6 +14,10 @@ pub spec fn worked(parts: [Shift], from: Int, to: Int) -> Int {
   parts.sum(part => minutes_of(part.span, from, to))
 }
 
+pub spec fn total_minutes(parts: [Shift]) -> Int {
+  parts.sum(part => part.span.end - part.span.start)
+}
+
 pub spec fn is_busy(shifts: [Shift], minute: Int) -> Bool {
   any shift in shifts { shift.span.has(minute) }
 }

@@ -1,0 +1,68 @@
+// What a trim does for the teenager, whatever way it's worked out.
+part of rulebook
+
+pub proof fn trims_leave_no_violation(rulebook: Rulebook, shifts: [Shift]) {
+  claim if rulebook.trim(shifts) returns trimmed { rulebook.check(trimmed).is_empty() }
+}
+
+// No other way of cutting the shifts down to the limits would keep more paid work.
+pub proof fn trims_keep_the_most(rulebook: Rulebook, shifts: [Shift], other: [Shift]) {
+  require rulebook.allows(other), every part in other { is_part_of(part, shifts) }
+  claim if rulebook.trim(shifts) returns trimmed { total_minutes(other) <= total_minutes(trimmed) }
+
+  if rulebook.trim(shifts) returns trimmed {
+    caps.spent_caps_are_broken_rules(trimmed, rulebook.caps, rulebook.days)
+    prove every minute: Int {
+      if is_busy(other, minute) and not is_busy(trimmed, minute) {
+        is_full(trimmed, rulebook.caps, minute)
+      }
+    } by {
+      prove is_busy(shifts, minute) and rulebook.period.has(minute)
+      spec day = rulebook.days[(minute - rulebook.period.start) / clock.minutes_per_day]
+      prove clock.whole_day(day.date).has(minute)
+      prove any rule: Rule { is_spent(trimmed, rulebook.caps, rule, minute) }
+    }
+
+    stays_ahead(trimmed, other, rulebook.caps, rulebook.period.start, rulebook.period.end)
+  }
+}
+
+spec fn is_full(work: [Shift], limits: [Cap], minute: Int) -> Bool {
+  any cap in limits {
+    cap.window.has(minute) and time_at_work(work, cap.window.start, minute) >= cap.allowance
+  }
+}
+
+// Where `other` has a minute that `kept` lacks, `kept` has filled a cap by then. `other` can't have
+// done more in that cap's window, so the two only have to be compared up to its start.
+proof fn stays_ahead(kept: [Shift], other: [Shift], limits: [Cap], start: Minute, to: Minute) {
+  require are_apart(kept), are_apart(other), is_within_all(other, limits)
+  require every part in kept { start <= part.span.start }
+  require every minute: Int {
+    if is_busy(other, minute) and not is_busy(kept, minute) { is_full(kept, limits, minute) }
+  }
+
+  claim worked(other, start, to) <= worked(kept, start, to)
+  decreases to - start
+
+  if to <= start { return }
+  last = to - 1
+  if is_busy(other, last) and not is_busy(kept, last) {
+    prove is_full(kept, limits, last)
+    if limits.first_where(
+      cap => cap.window.has(last) and time_at_work(kept, cap.window.start, last) >= cap.allowance
+    ) is some(cap) {
+      from = max(start, cap.window.start)
+      timeline.counted_once(kept, kept, cap.window.start, last)
+      prove worked(kept, from, to) >= worked(kept, cap.window.start, last)
+      prove worked(other, from, to) <= worked(other, cap.window.start, cap.window.end)
+      prove worked(other, start, to) == worked(other, start, from) + worked(other, from, to)
+      prove worked(kept, start, to) == worked(kept, start, from) + worked(kept, from, to)
+      stays_ahead(kept, other, limits, start, from)
+    }
+  } else {
+    timeline.one_minute(kept, start, last)
+    timeline.one_minute(other, start, last)
+    stays_ahead(kept, other, limits, start, last)
+  }
+}
