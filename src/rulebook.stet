@@ -9,7 +9,7 @@ import ./caps {
 import ./clock { Minute, Span }
 import ./law { Law }
 import ./limits { DayLimits, NotCovered, Teen }
-import ./room { Room, filling_is_safe, fits, is_safe, room_in }
+import ./room { Room, filling_is_safe, fits, is_room_on, is_safe, room_in }
 import ./timeline { Shift, Timeline, are_apart, is_at_work, is_double_booked, is_part_of }
 import ./timeline { is_busy, time_at_work, total_minutes, worked }
 
@@ -250,12 +250,18 @@ pub fn Rulebook.room(self, shifts: [Shift]) -> List<Room> {
     every span in room.open { clock.whole_day(@days[i].date).contains(span) }
   }
 
+  claim every i, room in result { is_room_on(room, shifts, @days[i]) }
   claim if are_apart(shifts) {
     every room in result { is_safe(room, shifts, @caps) }
   }
 
   work = timeline.merge(shifts).timeline
-  @days.map(day => room_in(clock.whole_day(day.date), work, @caps))
+  rooms = @days.map(day => room_in(clock.whole_day(day.date), work, @caps))
+  prove every i, found in rooms { is_room_on(found, shifts, @days[i]) } by {
+    room.room_follows_limits(found, work.parts, shifts, @days[i], @caps)
+  }
+
+  rooms
 }
 
 pub proof fn room_can_be_filled(
@@ -270,4 +276,9 @@ pub proof fn room_can_be_filled(
   claim rulebook.allows(together)
 
   filling_is_safe(room, shifts, extra, rulebook.caps)
+  caps_decide(rulebook, together)
+}
+
+proof fn caps_decide(rulebook: Rulebook, shifts: List<Shift>) {
+  claim rulebook.allows(shifts) == (are_apart(shifts) and is_within_all(shifts, rulebook.caps))
 }

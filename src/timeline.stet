@@ -24,7 +24,7 @@ pub spec fn is_busy(shifts: [Shift], minute: Int) -> Bool {
 
 // Like `worked`, but a minute that several shifts share counts once.
 pub spec fn time_at_work(shifts: [Shift], from: Int, to: Int) -> Int {
-  claim result >= 0
+  claim 0 <= result <= max(0, to - from)
   decreases to - from
 
   if to <= from { return 0 }
@@ -167,6 +167,10 @@ pub fn Timeline.touching(self, window: Span) -> [Shift] {
     }
   }
 
+  claim every minute: Int {
+    if window.has(minute) { is_busy(result, minute) == is_busy(@parts, minute) }
+  }
+
   first = @parts.partition_point(part => part.span.end <= window.start)
   rest = @parts[first..]
   rest[..rest.partition_point(part => part.span.start < window.end)]
@@ -270,11 +274,19 @@ pub fn Timeline.gaps_in(self, window: Span) -> Timeline {
     window.contains(gap.span) and worked(@parts, gap.span.start, gap.span.end) == 0
   }
 
+  claim every minute: Int {
+    is_busy(result.parts, minute) == (window.has(minute) and not is_busy(@parts, minute))
+  }
+
   var gaps = Timeline { parts: [Shift { id: 0, span: window }] }
   parts = @touching(window)
   for at, part in parts {
     invariant every gap in gaps.parts {
       window.contains(gap.span) and every done in parts[..at] { not done.span.overlaps(gap.span) }
+    }
+
+    invariant every minute: Int {
+      is_busy(gaps.parts, minute) == (window.has(minute) and not is_busy(parts[..at], minute))
     }
 
     gaps.remove(part.span)
