@@ -48,10 +48,15 @@ pub fn whole_day(date: Date) -> Span {
   Span { start: midnight(date), end: midnight(date) + minutes_per_day }
 }
 
-// The midnight that ends the last Date.
+// The midnights that begin the first Date and end the last.
+pub const first_midnight = midnight(Date { year: 0, month: 1, day: 1 })
 pub const last_midnight = whole_day(Date { year: 9999, month: 12, day: 31 }).end
 
-pub fn date_of(minute: Minute) -> Date { Date.from_day_number(minute.floor_div(minutes_per_day)) }
+pub fn date_of(minute: Minute) -> Date {
+  claim whole_day(result).has(minute)
+
+  Date.from_day_number(minute.floor_div(minutes_per_day))
+}
 
 // An amount of work, written as hours and minutes, such as 18:30. No limit spans more than a week.
 pub data Hours { minutes: Int } where 0 <= minutes <= 7 * minutes_per_day

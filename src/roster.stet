@@ -19,14 +19,51 @@ Setup is Json
 
 pub data Member { name: Text, teen: Teen }
 
+pub spec fn Member.is_named(self, name: Str) -> Bool {
+  unicode.name_key(@name) == unicode.name_key(name)
+}
+
 // Names are matched whatever their case, so that no employer's spelling starts a second total.
-pub type Roster { law: Law, pub readonly members: List<Member>, by_name: Map<Text, Size> }
+pub type Roster {
+  pub readonly law: Law,
+  pub readonly members: List<Member>,
+  by_name: Map<Text, Size>,
+}
+  claim indexes(@by_name, @members)
+
+spec fn indexes(by_name: Map<Text, Size>, members: [Member]) -> Bool {
+  (every i, member in members { by_name.get(unicode.name_key(member.name)) == i })
+    and every key, i in by_name {
+      i < members.size and unicode.name_key(members[i].name) == key
+    }
+}
 
 // An unknown field is refused, since a misspelled one would leave a limit or a holiday out.
 pub fn Roster.parse(text: Str) -> Roster fails BadInput {
   setup = json.decode_strict<Setup>(text) catch e { fail BadInput { message: "{e}" } }
+  Roster.from_setup(setup)
+}
+
+spec fn is_listed_as(member: Member, entry: Entry, setup: Setup) -> Bool {
+  member.name == entry.name
+    and member.teen.born == entry.born
+    and setup.schools.get(entry.school) == member.teen.school
+}
+
+fn Roster.from_setup(setup: Setup) -> Roster fails BadInput {
+  claim if succeeds {
+    result.law == setup.law and result.members.size == setup.teens.size
+  }
+
+  claim if succeeds {
+    every i, member in result.members { is_listed_as(member, setup.teens[i], setup) }
+  }
+
   var members = List<Member>(), by_name = Map<Text, Size>()
-  for entry in setup.teens {
+  for at, entry in setup.teens {
+    invariant members.size == at and indexes(by_name, members)
+    invariant every i, member in members { is_listed_as(member, setup.teens[i], setup) }
+
     school = setup.schools.get(entry.school)
       else fail BadInput { message: "{entry.name}'s school, {entry.school}, has no calendar" }
     key = unicode.name_key(entry.name)
@@ -43,11 +80,23 @@ pub fn Roster.parse(text: Str) -> Roster fails BadInput {
 
 // Returns the teenager's position in `members`.
 pub fn Roster.find(self, name: Str) -> Size fails BadInput {
+  claim succeeds == any member in @members { member.is_named(name) }
+  claim if succeeds {
+    result < @members.size
+      and every i, member in @members { member.is_named(name) == (i == result) }
+  }
+
   @by_name.get(unicode.name_key(name))
     else fail BadInput { message: "no teenager is named \"{name}\"" }
 }
 
 pub fn Roster.rulebook(self, member: Size, dates: Dates) -> Rulebook fails BadInput {
+  require member < @members.size
+  claim succeeds == (Rulebook(@law, @members[member].teen, dates) succeeds)
+  claim if succeeds {
+    identical(result, Rulebook(@law, @members[member].teen, dates))
+  }
+
   Rulebook(@law, @members[member].teen, dates) catch e {
     fail BadInput { message: "{@members[member].name}: {e}" }
   }

@@ -11,8 +11,27 @@ data Row { teen: Text, employer: Text, date: Date, start: ClockTime, end: ClockT
 
 Row is csv.Csv
 
+// A row's shift runs from its start until the clock next shows its end.
+spec fn Row.minutes(self) -> Int {
+  if @start.minutes < @end.minutes {
+    @end.minutes - @start.minutes
+  } else {
+    24 * 60 - @start.minutes + @end.minutes
+  }
+}
+
+spec fn Row.first_minute(self) -> Int { @date.day_number() * 24 * 60 + @start.minutes }
+
 // An end that's earlier on the clock than the start is on the next day.
 fn Row.span(self) -> Span fails BadInput {
+  claim succeeds
+    == (@start.minutes < 24 * 60
+      and @start != @end
+      and @first_minute() + @minutes() <= clock.last_midnight)
+  claim if succeeds {
+    result.start == @first_minute() and result.minutes() == @minutes()
+  }
+
   if @start.minutes >= minutes_per_day { fail BadInput { message: "`start` must be before 24:00" } }
   if @end == @start { fail BadInput { message: "the shift ends when it starts" } }
 
@@ -30,9 +49,21 @@ pub type Timesheet {
   pub readonly shifts: List<Shift> = [],
   pub readonly employers: List<Text> = [],
 }
+  claim @employers.size == @shifts.size and every i, shift in @shifts { shift.id == i }
+  claim every shift in @shifts {
+    clock.first_midnight <= shift.span.start and shift.span.end <= clock.last_midnight
+  }
 
 // Returns the dates from the first minute of work to the last, or none if there are no shifts.
 pub fn Timesheet.dates(self) -> Dates? {
+  claim (result is none) == @shifts.is_empty()
+  claim if result is some(dates) {
+    every shift in @shifts {
+      clock.midnight(dates.first) <= shift.span.start
+        and shift.span.end <= clock.whole_day(dates.last).end
+    }
+  }
+
   start = try @shifts.map(shift => shift.span.start).min()
   end = try @shifts.map(shift => shift.span.end).max()
   Dates { first: clock.date_of(start), last: clock.date_of(end - 1) }
@@ -42,12 +73,22 @@ pub fn Timesheet.dates(self) -> Dates? {
 pub fn Timesheet.date_of(self, id: Size) -> Date { clock.date_of(@shifts[id].span.start) }
 
 pub fn Timesheet.check(self, staff: Roster, member: Size) -> List<Violation> fails BadInput {
+  require member < staff.members.size
+  claim if succeeds and @dates() is some(dates) {
+    result == staff.rulebook(member, dates).check(@shifts)
+  }
+
   dates = @dates() else return []
   rules = staff.rulebook(member, dates)
   rules.check(@shifts) catch _ { panic("the rulebook is for these shifts' dates") }
 }
 
 pub fn Timesheet.trim(self, staff: Roster, member: Size) -> List<Shift> fails BadInput {
+  require member < staff.members.size
+  claim if succeeds and @dates() is some(dates) {
+    result == staff.rulebook(member, dates).trim(@shifts)
+  }
+
   dates = @dates() else return []
   rules = staff.rulebook(member, dates)
   rules.trim(@shifts) catch _ { panic("the rulebook is for these shifts' dates") }
