@@ -6,7 +6,7 @@ import time { Date }
 import ./calendar { Dates }
 import ./report
 import ./roster { BadInput, Roster }
-import ./timesheet { Timesheet }
+import ./timesheet { Timesheet, have_gained, rows_in }
 
 // Checks teenagers' shifts, across all their jobs, against limits that protect their schooling.
 data Options {
@@ -45,13 +45,32 @@ fn read_roster(file: cli.File) -> Roster fails BadInput {
   Roster.parse(text) catch e { fail BadInput { message: "{file}: {e.message}" } }
 }
 
+spec fn rows_read() -> [timesheet.Row] {
+  read_text.calls.flat_map(call => if call.result is some(text) { rows_in(text) } else { [] })
+}
+
 fn read_sheets(staff: Roster, files: [cli.File]) -> List<Timesheet> fails BadInput {
+  // Each file is read once, and the timesheets have all their rows and nothing else.
+  claim before read_text(file) { files.get(read_text.calls.size) == file }
+  claim if succeeds { read_text.calls.size == files.size }
+  claim if succeeds {
+    have_gained(result, timesheet.blank_sheets(staff), staff, rows_read())
+  }
+
   var sheets = timesheet.blank_sheets(staff)
-  for file in files {
+  spec blank = sheets
+  for at, file in files {
+    invariant read_text.calls.size == at
+    invariant have_gained(sheets, blank, staff, rows_read())
+
+    spec before = sheets
+    spec earlier = rows_read()
     text = read_text(file)
     timesheet.add_csv(edit sheets, staff, text) catch e {
       fail BadInput { message: "{file}: {e.message}" }
     }
+
+    proof timesheet.gains_add_up(blank, before, sheets, staff, earlier, rows_in(text))
   }
 
   sheets

@@ -1,13 +1,15 @@
 // Gathers the shifts that employers send, as CSV, under the teenager who works them.
+part proofs/rows
+
 import csv
 import time { Date }
 import ./calendar { Dates }
 import ./clock { ClockTime, Span, minutes_per_day }
-import ./roster { BadInput, Roster }
+import ./roster { BadInput, Member, Roster }
 import ./rulebook { Violation }
 import ./timeline { Shift }
 
-data Row { teen: Text, employer: Text, date: Date, start: ClockTime, end: ClockTime }
+pub data Row { teen: Text, employer: Text, date: Date, start: ClockTime, end: ClockTime }
 
 Row is csv.Csv
 
@@ -113,26 +115,73 @@ pub fn Timesheet.suggestions(self, trimmed: [Shift]) -> List<Suggestion> {
 
 // Returns an empty timesheet for each of the roster's members, in the same order.
 pub fn blank_sheets(staff: Roster) -> List<Timesheet> {
+  claim result.size == staff.members.size and every sheet in result { sheet.bookings().is_empty() }
+
   List.filled(staff.members.size, Timesheet {})
+}
+
+// What a row says of a shift, and what a timesheet has to keep of it.
+pub spec data Booking { employer: Text, first_minute: Int, minutes: Int }
+
+pub spec fn Timesheet.bookings(self) -> [Booking] {
+  range_list(0, @shifts.size).map(id => Booking {
+    employer: @employers[id],
+    first_minute: @shifts[id].span.start,
+    minutes: @shifts[id].span.end - @shifts[id].span.start,
+  })
+}
+
+pub spec fn bookings_for(member: Member, rows: [Row]) -> [Booking] {
+  rows.filter(row => member.is_named(row.teen)).map(row => Booking {
+    employer: row.employer,
+    first_minute: row.first_minute(),
+    minutes: row.minutes(),
+  })
+}
+
+// Every row names a member, and each timesheet has gained the rows with its member's name, in
+// order.
+pub spec fn have_gained(
+  sheets: [Timesheet],
+  before: [Timesheet],
+  staff: Roster,
+  rows: [Row],
+) -> Bool {
+  sheets.size == before.size == staff.members.size
+    and (every row in rows {
+      any member in staff.members { member.is_named(row.teen) }
+    })
+    and every i, member in staff.members {
+      sheets[i].bookings() == before[i].bookings() + bookings_for(member, rows)
+    }
 }
 
 // Adds a file's rows to the timesheets. A row for an unknown name is refused, since skipping it
 // would leave its minutes out.
 pub fn add_csv(edit sheets: List<Timesheet>, staff: Roster, text: Str) fails BadInput {
-  {
-    var reader = csv.named_reader(text, ',')
-    reader.rename_columns(name => name.trim().lower_ascii())
-    for column in csv.column_names<Row>() {
-      if not reader.names.has(column) {
-        fail BadInput { message: "there's no column named {column}" }
-      }
-    }
+  require sheets.size == staff.members.size
+  claim if succeeds { rows_in(text).size == row_count(text) }
+  claim if succeeds { have_gained(sheets, old sheets, staff, rows_in(text)) }
 
+  {
+    var reader = open(text)
+    spec var count = 0
     while reader.next() {
-      row = reader.decode<Row>(csv.RecordOptions { trim_cells: true, unescape_formulas: true })
+      invariant count >= 0 and identical(reader_after(text, count), some(reader))
+      invariant first_rows(text, count).size == count
+      invariant count + csv.table_of(reader.remaining(), ',').size == row_count(text)
+      invariant reader.separator_byte() == ',' and not reader.is_exact()
+      invariant have_gained(sheets, old sheets, staff, first_rows(text, count))
+
+      row = current_row(reader)
+      spec before = sheets
       add_row(edit sheets, staff, row) catch e {
         fail BadInput { message: "line {reader.line}: {e.message}" }
       }
+
+      proof gains_add_up(old sheets, before, sheets, staff, first_rows(text, count), [row])
+      prove first_rows(text, count + 1) == first_rows(text, count) + [row]
+      spec count += 1
     }
   } catch e {
     fail match e {
@@ -143,7 +192,41 @@ pub fn add_csv(edit sheets: List<Timesheet>, staff: Roster, text: Str) fails Bad
   }
 }
 
+// Returns a reader that has just read the headings.
+fn open(text: Str) -> csv.Reader {
+  claim if succeeds { result.separator_byte() == ',' and not result.is_exact() }
+  claim if succeeds {
+    csv.table_of(result.remaining(), ',').size == row_count(text)
+  }
+
+  var reader = csv.named_reader(text, ',')
+  proof csv.table_splits_at_first_record(reader.names, csv.without_bom(text, true), ',')
+  reader.rename_columns(name => name.trim().lower_ascii())
+  for column in csv.column_names<Row>() {
+    if not reader.names.has(column) {
+      fail BadInput { message: "there's no column named {column}" }
+    }
+  }
+
+  reader
+}
+
+fn current_row(reader: csv.Reader) -> Row {
+  reader.decode<Row>(csv.RecordOptions { trim_cells: true, unescape_formulas: true })
+}
+
+// How many rows the text has below its headings, by the csv package's definition of the format.
+pub spec fn row_count(text: Str) -> Int {
+  max(0, csv.table_of(csv.without_bom(text, true), ',').size - 1)
+}
+
+// Those rows, each as `current_row` decodes it.
+pub spec fn rows_in(text: Str) -> [Row] { first_rows(text, row_count(text)) }
+
 fn add_row(edit sheets: List<Timesheet>, staff: Roster, row: Row) fails BadInput {
+  require sheets.size == staff.members.size
+  claim if succeeds { have_gained(sheets, old sheets, staff, [row]) }
+
   span = row.span()
   edit sheet = sheets[staff.find(row.teen)]
   sheet.shifts.push(Shift { id: sheet.shifts.size, span })
