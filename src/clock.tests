@@ -23,3 +23,13 @@ test "spans that only touch share nothing" {
   expect first.shared_with(Span { start: 60, end: 90 }) is none
   expect first.shared_with(Span { start: 59, end: 90 }) == Span { start: 59, end: 60 }
 }
+
+test "every time is read as its own minute" {
+  for hour in 0..48 {
+    for minute in 0..60 {
+      expected = ClockTime { minutes: hour * 60 + minute }
+      expect ClockTime.read("{hour}:{minute.zero_pad(2)}") == expected
+      expect ClockTime.read("{hour.zero_pad(2)}:{minute.zero_pad(2)}") == expected
+    }
+  }
+}

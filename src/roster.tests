@@ -14,9 +14,15 @@ test "a slip that could loosen a limit is refused" {
   expect complaint(`"holidays"`, `"holiday"`).contains("Did you mean holidays?")
   expect complaint(`"school_week": "18:00",`, "").contains("school_week")
   expect complaint(`"19:00"`, `"7:00"`).contains("write 19:00 for 7 pm")
+  expect complaint(`"05:00"`, `"24:00"`).contains("`earliest_start` must be before 24:00")
   expect complaint(`"3:00"`, `"3.5"`).contains("must be hours and minutes")
   expect complaint("2026-12-18", "2025-12-18").contains("`last` is before `first`")
   expect complaint(`"from_age": 16`, `"from_age": 14`).contains("the same `from_age`")
+}
+
+test "a second calendar or list of the same name can't replace the first" {
+  expect complaint("Valley Academy", "Lincoln High").contains("appears twice")
+  expect complaint(`"holidays"`, `"terms": [], "holidays"`).contains("appears twice")
 }
 
 test "each teenager needs a name of their own, and a school with a calendar" {

@@ -56,3 +56,15 @@ test "a file with no header isn't taken for one with no shifts" {
   expect complaint(each("", "Maya,A,2027-01-15,16:00,17:00\n")) == "there's no column named teen"
   expect complaint(header) == "accepted"
 }
+
+test "a file with two columns of one name is refused, since either could be meant" {
+  expect complaint("teen,employer,date,start,end,END\n").contains("two columns have the same name")
+}
+
+test "shifts on the first and last dates are read, and refused if no calendar covers them" {
+  day = each("0000-01-01", "9999-12-31")
+  sheet = read(["{header}Maya,A,{day},00:00,24:00"])[0]
+  expect sheet.dates() == dates(day, day)
+  expect sheet.check(Roster.parse(setup), 0) fails BadInput { .. }
+  expect sheet.trim(Roster.parse(setup), 0) fails BadInput { .. }
+}

@@ -23,5 +23,12 @@ example=$(dirname "$0")/../example
 expect_exit 0 "$PROGRAM" limits "$example/setup.json" --from 2027-01-12 --to 2027-01-13
 expect_text out 'Wed 2027-01-13   16'
 
+# A report that couldn't be written mustn't pass for a whole one.
+if [ -c /dev/full ]; then
+  expect_exit 3 sh -c '"$@" > /dev/full' sh \
+    "$PROGRAM" check "$example/setup.json" "$example/bakery.csv"
+  expect_text err 'the output is incomplete'
+fi
+
 expect_exit 0 "$PROGRAM" --help
 expect_text out usage
