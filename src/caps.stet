@@ -104,8 +104,6 @@ pub proof fn spent_caps_are_broken_rules(shifts: [Shift], caps: [Cap], days: [Da
         is_spent(shifts, caps, rule, minute) == breaks(shifts, day, rule, minute)
       }
     }
-  } by {
-    prove has_cap(caps, rule, minute) == governs(day, rule, minute)
   }
 }
 

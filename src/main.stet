@@ -59,8 +59,7 @@ fn read_sheets(staff: Roster, files: [cli.File]) -> List<Timesheet> fails BadInp
 
   var sheets = timesheet.blank_sheets(staff)
   spec blank = sheets
-  for at, file in files {
-    invariant read_text.calls.size == at
+  for file in files {
     invariant have_gained(sheets, blank, staff, rows_read())
 
     spec before = sheets

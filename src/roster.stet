@@ -62,7 +62,6 @@ fn Roster.from_setup(setup: Setup) -> Roster fails BadInput {
   var members = List<Member>(), by_name = Map<Text, Size>()
   for at, entry in setup.teens {
     invariant members.size == at and indexes(by_name, members)
-    invariant every i, member in members { is_listed_as(member, setup.teens[i], setup) }
 
     school = setup.schools.get(entry.school)
       else fail BadInput { message: "{entry.name}'s school, {entry.school}, has no calendar" }

@@ -122,8 +122,6 @@ fn marks_by_cap(shifts: [Shift], all_caps: [Cap]) -> List<Violation> {
   merged = timeline.merge(shifts)
   var violations = merged.overlaps.map(part => Violation { part, rule: :overlap })
   for at, cap in all_caps {
-    invariant violations.is_empty() == (are_apart(shifts) and is_within_all(shifts, all_caps[..at]))
-    invariant every found in violations { is_part_of(found.part, shifts) }
     invariant every id: Size, minute: Int, rule: Rule {
       is_marked(violations, id, minute, rule)
         == ((rule is :overlap and is_double_booked(shifts, id, minute))
@@ -276,7 +274,7 @@ pub proof fn room_can_be_filled(
   claim rulebook.allows(together)
 
   filling_is_safe(room, shifts, extra, rulebook.caps)
-  caps_decide(rulebook, together)
+  caps_decide(rulebook, together)  // Without this, the proof takes many times as long.
 }
 
 proof fn caps_decide(rulebook: Rulebook, shifts: List<Shift>) {

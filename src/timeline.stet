@@ -80,10 +80,7 @@ pub proof fn counted_once(parts: [Shift], shifts: [Shift], from: Int, to: Int) {
   claim worked(parts, from, to) == time_at_work(shifts, from, to)
   decreases to - from
 
-  if from < to {
-    counted_once(parts, shifts, from, to - 1)
-    one_minute(parts, from, to - 1)
-  }
+  if from < to { counted_once(parts, shifts, from, to - 1) }
 }
 
 pub type Timeline { pub readonly parts: List<Shift> }
@@ -221,10 +218,6 @@ pub fn Timeline.remove(edit self, gap: Span) {
 
   var kept = List<Shift>()
   for at, whole in @parts {
-    invariant every minute: Int {
-      is_busy(kept, minute) == (is_busy(@parts[..at], minute) and not gap.has(minute))
-    }
-
     invariant every from: Int, to: Int {
       worked(kept, from, to)
         == worked(@parts[..at], from, to)

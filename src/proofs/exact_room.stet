@@ -23,10 +23,7 @@ pub proof fn room_follows_limits(
     space_follows_limits(work, shifts, day, limits, minute)
   }
 
-  if room.open.size > 0 {
-    prove is_open(room, room.open[0].start)
-    prove left > 0
-  }
+  if room.open.size > 0 { prove is_open(room, room.open[0].start) }
 }
 
 proof fn space_follows_limits(
@@ -79,8 +76,6 @@ proof fn tightest_cap_is_what_is_left(
 
   prove every cap in limits {
     if cap.window.overlaps(whole) { governs(day, cap.rule, max(cap.window.start, whole.start)) }
-  } by {
-    prove has_cap(limits, cap.rule, max(cap.window.start, whole.start))
   }
 
   if day.weekly is some(weekly) { prove has_cap(limits, :over_weekly(weekly), whole.start) }

@@ -45,9 +45,4 @@ pub proof fn gains_add_up(
 ) {
   require have_gained(second, first, staff, earlier), have_gained(third, second, staff, later)
   claim have_gained(third, first, staff, earlier + later)
-
-  prove every member in staff.members {
-    bookings_for(member, earlier + later)
-      == bookings_for(member, earlier) + bookings_for(member, later)
-  }
 }

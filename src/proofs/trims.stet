@@ -11,16 +11,15 @@ pub proof fn trims_keep_the_most(rulebook: Rulebook, shifts: [Shift], other: [Sh
   claim if rulebook.trim(shifts) returns trimmed { total_minutes(other) <= total_minutes(trimmed) }
 
   if rulebook.trim(shifts) returns trimmed {
+    // A minute that was cut breaks a rule of its date, so that rule's cap is full.
     caps.spent_caps_are_broken_rules(trimmed, rulebook.caps, rulebook.days)
     prove every minute: Int {
       if is_busy(other, minute) and not is_busy(trimmed, minute) {
         is_full(trimmed, rulebook.caps, minute)
       }
     } by {
-      prove is_busy(shifts, minute) and rulebook.period.has(minute)
       spec day = rulebook.days[(minute - rulebook.period.start) / clock.minutes_per_day]
       prove clock.whole_day(day.date).has(minute)
-      prove any rule: Rule { is_spent(trimmed, rulebook.caps, rule, minute) }
     }
 
     stays_ahead(trimmed, other, rulebook.caps, rulebook.period.start, rulebook.period.end)
