@@ -70,7 +70,9 @@ fn minutes_of(world: World, span: Span) -> List<Int> {
 fn compare_marks(world: World) {
   expected = world.marks()
   for rules in widest_and_narrowest(world) {
-    marked = rules.check(shifts(world)).flat_map(mark => {
+    marks = rules.check(shifts(world))
+    expect marks.map(mark => mark.part.span.start).is_sorted()
+    marked = marks.flat_map(mark => {
       minutes_of(world, mark.part.span).map(minute => (minute, Int(mark.part.id), mark.rule))
     })
 

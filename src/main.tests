@@ -3,7 +3,7 @@ import csv
 import server/scenarios { CommandResult, run_command, write_file }
 import ./busy { busy_world }
 import ./clock
-import ./model { Day, World }
+import ./model { Day, World, day_count }
 import ./model_files { day_in, minutes_in, minutes_on, table_rows }
 
 const setup: Str = embed "../example/setup.json"
@@ -125,6 +125,19 @@ test "trim --csv prints the whole schedule" with scenarios {
   })
 }
 
+test "every teenager is trimmed, and names that look like formulas read back" with scenarios {
+  with_example(() => {
+    third = `"Valley Academy" }, { "name": "=Li", "born": "2012-10-01", "school": "Lincoln High" }`
+    write_file("setup.json", setup.replace(`"Valley Academy" }`, third))
+    write_file("li.csv", "teen,employer,date,start,end\n=Li,@Home,2027-01-11,17:00,20:00\n")
+    trimmed = run_command("trim setup.json li.csv --csv").stdout
+    [_, row] = csv.rows(trimmed, ',') else panic("there's one shift")
+    expect row == ["'=Li", "'@Home", "2027-01-11", "17:00", "19:00"]
+    write_file("li.csv", trimmed)
+    expect run_command("trim setup.json li.csv --csv").stdout == trimmed
+  })
+}
+
 type DayOfJanuary = Int where 8 <= it <= 19
 data Booking { is_maya: Bool, employer: Text, day: DayOfJanuary, start: u16, length: u16 }
 
@@ -203,6 +216,19 @@ fn with_world(world: World, scene: fn()) {
 }
 
 fn job_of(row: [Text]) -> Int { row[1].to_int() else panic("an employer's name is a number") }
+
+test "limits prints the model's limits" (seed: u64) with scenarios {
+  world = busy_world(seed)
+  with_world(world, () => {
+    dates = "--from {world.date(0)} --to {world.date(day_count - 1)}"
+    rows = table_rows(run_command("limits setup.json --teen Zoë {dates}").stdout)
+    expect rows.size == day_count
+    for day, row in rows {
+      expect day_in(world, row[1]) == day
+      expect row[2..] == model_files.limit_cells(world, day)
+    }
+  })
+}
 
 test "check prints the model's marks" (seed: u64) with scenarios {
   world = busy_world(seed)

@@ -73,7 +73,7 @@ pub fn World.born(self) -> Date {
   Date.of(year - year % 4, 2, 29) else panic("every fourth year of these is a leap year")
 }
 
-fn World.date_of_turning(self, age: Int) -> Date {
+pub fn World.date_of_turning(self, age: Int) -> Date {
   born = @born()
   year = born.year + age
   Date.of(year, born.month, born.day) else Date.of(year, 3, 1) else panic("far too late")
@@ -106,7 +106,7 @@ fn World.curfew(self, day: Int) -> Int {
 }
 
 // What the model needs to know of a day, so that it isn't worked out again for every minute.
-data Today {
+pub data Today {
   earliest: Int?,  // This is none for someone too young.
   curfew: Int,
   eve_curfew: Int,
@@ -116,7 +116,7 @@ data Today {
   week: List<Int>,
 }
 
-fn World.today(self, day: Int) -> Today {
+pub fn World.today(self, day: Int) -> Today {
   week = @week(day)
   kind = pick(week.any(other => @has_school(other)))
   Today {

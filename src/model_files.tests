@@ -135,3 +135,25 @@ pub fn wording(rule: Rule) -> Text {
     :over_weekly(limit) => "over {hours(limit.minutes)} in the week"
   }
 }
+
+// The cells that `limits` should show for a day, after the name and the date.
+pub fn limit_cells(world: World, day: Int) -> List<Text> {
+  age = List.filled_by(30, i => i + 1).count(n => world.date_of_turning(n) <= world.date(day))
+  kinds = [
+    ("day", world.has_school(day)),
+    ("night", world.has_school(day + 1)),
+    ("week", world.week(day).any(other => world.has_school(other))),
+  ]
+    .filter(kind => kind.1)
+    .map(kind => kind.0)
+  school: Text = if kinds.is_empty() { "-" } else { kinds.join(", ") }
+  today = world.today(day)
+  earliest = today.earliest else return ["{age}", school, "0:00", "-", "too young to work"]
+  weekly = today.weekly else panic("the day is in its own week")
+  var times = "{clock_time(earliest)}-{clock_time(today.curfew)}"
+  if today.classes is some(classes) {
+    times.add(", not {clock_time(classes.start)}-{clock_time(classes.end)}")
+  }
+
+  ["{age}", school, hours(today.daily), hours(weekly), times]
+}
