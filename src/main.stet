@@ -37,6 +37,10 @@ Period is cli.Cli { from as "--from DATE", to as "--to DATE" }
 fn Period.dates(self) -> Dates { Dates { first: @from, last: @to } }
 
 fn read_text(file: cli.File) -> Text fails BadInput {
+  claim if succeeds {
+    any io.read_text(path, _) returned text { path == file.path() and text == result }
+  }
+
   io.read_text(file.path()) catch e { fail BadInput { message: "{e.unquoted()}" } }
 }
 

@@ -76,23 +76,27 @@ pub fn Timesheet.date_of(self, id: Size) -> Date { clock.date_of(@shifts[id].spa
 
 pub fn Timesheet.check(self, staff: Roster, member: Size) -> List<Violation> fails BadInput {
   require member < staff.members.size
+  claim if @shifts.is_empty() { succeeds and result.is_empty() }
   claim if succeeds and @dates() is some(dates) {
     result == staff.rulebook(member, dates).check(@shifts)
   }
 
   dates = @dates() else return []
   rules = staff.rulebook(member, dates)
+  prove every shift in @shifts { rules.period.contains(shift.span) }  // So it never panics below.
   rules.check(@shifts) catch _ { panic("the rulebook is for these shifts' dates") }
 }
 
 pub fn Timesheet.trim(self, staff: Roster, member: Size) -> List<Shift> fails BadInput {
   require member < staff.members.size
+  claim if @shifts.is_empty() { succeeds and result.is_empty() }
   claim if succeeds and @dates() is some(dates) {
     result == staff.rulebook(member, dates).trim(@shifts)
   }
 
   dates = @dates() else return []
   rules = staff.rulebook(member, dates)
+  prove every shift in @shifts { rules.period.contains(shift.span) }  // So it never panics below.
   rules.trim(@shifts) catch _ { panic("the rulebook is for these shifts' dates") }
 }
 
