@@ -17,14 +17,17 @@
 1. Minutes from all of a teenager's employers count toward the same limits.
 2. The evening curfew depends on whether the next day is a school day.
 3. Looser limits never start before the birthday.
-4. Accepting all the suggested trims leaves no violation, and a trim never adds or moves work.
-5. A minute of a shift is marked if it breaks a limit, and only then.
-6. Taking on the extra work that a day is said to hold breaks no limit.
+4. Accepting all the suggested trims leaves no violation. A trim never adds or moves work, and cuts
+   no more than it has to.
+5. A minute of a shift is marked with each limit that it breaks, and no other.
+6. Taking on the extra work that a day is said to hold breaks no limit, and the day holds no more.
 7. A date that the school's calendar doesn't cover is never taken for a day off.
+8. Every row of every file is counted for the teenager that it names, or the command stops.
 
 ## Other rules
 - A week has one limit, and every minute in it counts. In the week of the first birthday on which
   work is allowed, that includes any minutes before the birthday, which are also marked as too young.
+  That's so even if there's no shift on or after the birthday.
 - A minute counts toward the date and the week in which it falls, so a shift that runs past midnight
   is shared between two dates.
 - A day's or a week's limit is broken by its latest minutes, whoever the employer is. When marking,
