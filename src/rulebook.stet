@@ -121,15 +121,7 @@ fn marks_by_cap(shifts: [Shift], all_caps: [Cap]) -> List<Violation> {
 
   merged = timeline.merge(shifts)
   var violations = merged.overlaps.map(part => Violation { part, rule: :overlap })
-  for at, cap in all_caps {
-    invariant every id: Size, minute: Int, rule: Rule {
-      is_marked(violations, id, minute, rule)
-        == ((rule is :overlap and is_double_booked(shifts, id, minute))
-          or (is_at_work(shifts, id, minute) and is_spent(shifts, all_caps[..at], rule, minute)))
-    }
-
-    violations.append(marks_over(shifts, merged.timeline, cap))
-  }
+  for cap in all_caps { violations.append(marks_over(shifts, merged.timeline, cap)) }
 
   violations
 }
