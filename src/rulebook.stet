@@ -266,9 +266,4 @@ pub proof fn room_can_be_filled(
   claim rulebook.allows(together)
 
   filling_is_safe(room, shifts, extra, rulebook.caps)
-  caps_decide(rulebook, together)  // Without this, the proof takes many times as long.
-}
-
-proof fn caps_decide(rulebook: Rulebook, shifts: List<Shift>) {
-  claim rulebook.allows(shifts) == (are_apart(shifts) and is_within_all(shifts, rulebook.caps))
 }
