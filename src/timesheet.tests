@@ -68,3 +68,8 @@ test "shifts on the first and last dates are read, and refused if no calendar co
   expect sheet.check(Roster.parse(setup), 0) fails BadInput { .. }
   expect sheet.trim(Roster.parse(setup), 0) fails BadInput { .. }
 }
+
+test "ditto marks can't hide a shift" {
+  text = "{header}Maya,\",2027-01-11,15:00,23:00\nMaya,\",2027-01-12,16:00,17:00\n"
+  expect complaint(text).starts_with("line 2: a \" joins several rows into one")
+}
