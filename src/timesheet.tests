@@ -73,3 +73,19 @@ test "ditto marks can't hide a shift" {
   text = "{header}Maya,\",2027-01-11,15:00,23:00\nMaya,\",2027-01-12,16:00,17:00\n"
   expect complaint(text).starts_with("line 2: a \" joins several rows into one")
 }
+
+// What people type in a cell of free text, with or without the quotes that CSV asks for.
+const typed: [Str; 4] = [`"Star, Inc"`, `"`, `"Joe's`, `Joe's"`]
+
+test "whatever two cells have quotes, each line's shift is counted or the file is refused" {
+  var lines: List<List<Str>> = [
+    ["ref", "teen", "employer", "date", "start", "end", "note"],
+    ["", "Maya", "A", "2027-01-11", "16:00", "17:00", ""],
+    ["", "Maya", "A", each("2027-01-12", "12 Jan"), "16:00", "17:00", ""],
+    ["", "Maya", "A", "2027-01-13", "16:00", "17:00", ""],
+  ]
+  for _ in 0..2 { lines[each(0..4)][each(0, 2, 6)] = each(typed) }
+
+  sheets = read([lines.map(cells => cells.join(",")).join("\n")]) catch _ { return }
+  expect sheets[0].shifts.size == 3
+}
