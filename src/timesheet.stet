@@ -177,6 +177,7 @@ pub fn add_csv(edit sheets: List<Timesheet>, staff: Roster, text: Str) fails Bad
       invariant reader.separator_byte() == ',' and not reader.is_exact()
       invariant have_gained(sheets, old sheets, staff, first_rows(text, count))
 
+      refuse_joined_rows(reader.row, reader.line)
       row = current_row(reader)
       spec before = sheets
       add_row(edit sheets, staff, row) catch e {
@@ -205,6 +206,7 @@ fn open(text: Str) -> csv.Reader {
 
   var reader = csv.named_reader(text, ',')
   proof csv.table_splits_at_first_record(reader.names, csv.without_bom(text, true), ',')
+  refuse_joined_rows(reader.names, reader.line)
   reader.rename_columns(name => name.trim().lower_ascii())
   for column in csv.column_names<Row>() {
     if not reader.names.has(column) {
@@ -213,6 +215,19 @@ fn open(text: Str) -> csv.Reader {
   }
 
   reader
+}
+
+// Two stray quotes, such as ditto marks, make one cell of everything between them. That's valid
+// CSV, but the shifts in it would go uncounted. Unlike a note of several lines, such a cell has a
+// whole row's commas, with a date or a time between them.
+fn refuse_joined_rows(cells: [Text], line: Int) fails BadInput {
+  for cell in cells {
+    if not cell.has('\n') or cell.count(",") < cells.size - 1 { continue }
+    pieces = cell.lines().flat_map(text => text.split(',').map(piece => piece.trim()))
+    if pieces.any(piece => Date.read(piece) is not none or ClockTime.read(piece) is not none) {
+      fail BadInput { message: "line {line}: a \" joins several rows into one: remove it" }
+    }
+  }
 }
 
 fn current_row(reader: csv.Reader) -> Row {

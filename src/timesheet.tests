@@ -89,3 +89,12 @@ test "whatever two cells have quotes, each line's shift is counted or the file i
   sheets = read([lines.map(cells => cells.join(",")).join("\n")]) catch _ { return }
   expect sheets[0].shifts.size == 3
 }
+
+test "a note may have several lines, with commas or dates in them" {
+  note = each(
+    "Swapped with Omar, from\n2027-01-10, 15:00",
+    "Bring a hat, gloves, an apron, boots,\nlunch, water, and a pen",
+  )
+  sheets = read(["teen,employer,date,start,end,note\nMaya,A,2027-01-11,16:00,17:00,\"{note}\"\n"])
+  expect sheets[0].shifts.size == 1
+}
