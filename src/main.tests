@@ -87,6 +87,14 @@ test "check refuses shifts that it can't judge" with scenarios {
   })
 }
 
+test "a second --teen can't hide the first one's violations" with scenarios {
+  with_example(() => {
+    answer = run_command("check setup.json bakery.csv --teen Omar --teen Maya")
+    expect answer.exit_code == 2 and answer.stdout == ""
+    expect answer.stderr.contains("--teen was given twice")
+  })
+}
+
 test "trim suggests what to keep of each shift that has to change" with scenarios {
   with_example(() => {
     write_file(
