@@ -121,7 +121,7 @@ fn run(options: Options) -> Answer fails BadInput {
 }
 
 fn main() -> u8 {
-  options = cli.read<Options>("teen-hours") catch e { return cli.report(e) }
+  options = cli.read<Options>("teen-hours", reject_repeats: true) catch e { return cli.report(e) }
   answer = run(options) catch e {
     return io.report(2, "teen-hours: {system.unquoted_line(e.message)}")
   }
