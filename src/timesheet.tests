@@ -39,6 +39,12 @@ test "a shift may end at midnight, or on the next day" {
   expect sheets[0].dates() == dates("2027-01-15", last)
 }
 
+test "a shift may start after the midnight that ends its date" {
+  sheets = read(["{header}Maya,Cinema,2027-01-15,24:00,{each("24:30", "00:30")}"])
+  start = at("00:00").on(date("2027-01-16"))
+  expect sheets[0].shifts == [Shift { id: 0, span: Span { start, end: start + 30 } }]
+}
+
 test "a row that can't be counted is refused, with its line" {
   (row, message) = each(
     ("Mia,A,2027-01-15,16:00,17:00", `line 2: no teenager is named "Mia"`),
