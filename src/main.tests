@@ -275,6 +275,26 @@ test "trim keeps what the model keeps, in its table and in its file" (seed: u64)
   })
 }
 
+test "typing in trim's suggestions as they're shown leaves no violation" (seed: u64)
+    with scenarios {
+  world = busy_world(seed)
+  with_world(world, () => {
+    suggested = table_rows(run_command("trim {world_files}").stdout)
+    var text = "teen,employer,date,start,end\n"
+    for id, job in world.jobs {
+      as_planned = "{clock.format_hours(job.start)}-{clock.format_hours(job.end)}"
+      keep = suggested.first_where(row => job_of(row) == id).map(row => row[5]) else as_planned
+      if keep == "drop the shift" { continue }
+      for times in keep.split_text(", ") {
+        text.add("Zoë,{id},{world.date(job.day)},{times.replace("-", ",")}\n")
+      }
+    }
+
+    write_file("typed.csv", text)
+    expect run_command("check setup.json typed.csv") == CommandResult { stdout: "No violations.\n" }
+  })
+}
+
 test "room prints the model's room" (seed: u64, day: Day) with scenarios {
   world = busy_world(seed)
   with_world(world, () => {
