@@ -37,6 +37,8 @@
 - A curfew after midnight belongs to the evening before, and goes by the teenager's age on that date.
 - Names match whatever their case or the spaces around them. A shift for an unknown name, or one that
   ends when it starts, stops the command, and so does a date that a calendar doesn't cover.
+- A shift whose start is written past 24:00 is shown under the next date. It stops the command if its
+  end, even on that next date, is earlier.
 - A quoted cell may have several lines, but one that looks like rows of shifts stops the command. Two
   stray quotes, such as ditto marks, would otherwise hide the shifts between them.
 - A teenager has one calendar. For someone who changes school, staff write one that joins the two.

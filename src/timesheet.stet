@@ -24,26 +24,26 @@ spec fn Row.minutes(self) -> Int {
 
 spec fn Row.first_minute(self) -> Int { @date.day_number() * 24 * 60 + @start.minutes }
 
-// An end that's earlier on the clock than the start is on the next day.
+// An end that's earlier than the start is on the next day, as any time past 24:00 already is.
 fn Row.span(self) -> Span fails BadInput {
   claim succeeds
-    == (@start.minutes < 24 * 60
-      and @start != @end
+    == ((@start.minutes < @end.minutes or @end.minutes < min(@start.minutes, 24 * 60))
+      and @minutes() > 0
       and @first_minute() + @minutes() <= clock.last_midnight)
   claim if succeeds {
     result.start == @first_minute() and result.minutes() == @minutes()
   }
 
-  if @start.minutes >= minutes_per_day { fail BadInput { message: "`start` must be before 24:00" } }
-  if @end == @start { fail BadInput { message: "the shift ends when it starts" } }
-
-  overnight = if @end.minutes < @start.minutes { minutes_per_day } else { 0 }
-  span = Span { start: @start.on(@date), end: @end.on(@date) + overnight }
-  if span.end > clock.last_midnight {
+  is_overnight = @end.minutes < @start.minutes and @end.minutes < minutes_per_day
+  start = @start.on(@date)
+  end = @end.on(@date) + if is_overnight { minutes_per_day } else { 0 }
+  if end == start { fail BadInput { message: "the shift ends when it starts" } }
+  if end < start { fail BadInput { message: "the shift ends before it starts" } }
+  if end > clock.last_midnight {
     fail BadInput { message: "the shift ends after the year 9999" }
   }
 
-  span
+  Span { start, end }
 }
 
 // One teenager's shifts. A shift's id is its position, here and in `employers`.

@@ -49,7 +49,10 @@ test "a row that can't be counted is refused, with its line" {
   (row, message) = each(
     ("Mia,A,2027-01-15,16:00,17:00", `line 2: no teenager is named "Mia"`),
     ("Maya,A,2027-01-15,16:00,16:00", "line 2: the shift ends when it starts"),
-    ("Maya,A,2027-01-15,24:00,25:00", "line 2: `start` must be before 24:00"),
+    ("Maya,A,2027-01-15,24:15,00:15", "line 2: the shift ends when it starts"),
+    ("Maya,A,2027-01-15,25:00,00:30", "line 2: the shift ends before it starts"),
+    ("Maya,A,2027-01-15,25:00,24:30", "line 2: the shift ends before it starts"),
+    ("Maya,A,9999-12-31,24:00,25:00", "line 2: the shift ends after the year 9999"),
     ("Maya,A,9999-12-31,23:00,01:00", "line 2: the shift ends after the year 9999"),
     ("Maya,A,2027-02-30,16:00,17:00", "line 2"),
     ("Maya,A,2027-01-15,4pm,17:00", "line 2"),
