@@ -107,3 +107,8 @@ test "a note may have several lines, with commas or dates in them" {
   sheets = read(["teen,employer,date,start,end,note\nMaya,A,2027-01-11,16:00,17:00,\"{note}\"\n"])
   expect sheets[0].shifts.size == 1
 }
+
+test "a spreadsheet's blank row is skipped" {
+  sheets = read(["{header}Maya,A,2027-01-11,16:00,17:00\n,,,,\n"])
+  expect sheets[0].shifts.size == 1
+}
