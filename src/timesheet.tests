@@ -112,3 +112,20 @@ test "a spreadsheet's blank row is skipped" {
   sheets = read(["{header}Maya,A,2027-01-11,16:00,17:00\n,,,,\n"])
   expect sheets[0].shifts.size == 1
 }
+
+test "a row is skipped if all its cells are blank, and is otherwise counted or refused" {
+  blank = each("", " ", `""`)
+  whole = ["Maya", "A", "2027-01-12", "16:00", "17:00", "note"]
+  cells = whole.map(cell => each(cell, blank))
+  var lines: List<Text> = ["Maya,A,2027-01-11,16:00,17:00,", "Maya,A,2027-01-13,16:00,17:00,"]
+  lines.insert(each(0..=2), cells.join(","))
+  text = "teen,employer,date,start,end,note\n" + lines.join("\n")
+
+  if cells.all(cell => cell == blank) {
+    expect read([text])[0].shifts.size == 2
+  } else if [0, 2, 3, 4].all(i => cells[i] != blank) {
+    expect read([text])[0].shifts.size == 3
+  } else {
+    expect read([text]) fails BadInput { .. }
+  }
+}
