@@ -22,7 +22,8 @@
 5. A minute of a shift is marked with each limit that it breaks, and no other.
 6. Taking on the extra work that a day is said to hold breaks no limit, and the day holds no more.
 7. A date that the school's calendar doesn't cover is never taken for a day off.
-8. Every row of every file is counted for the teenager that it names, or the command stops.
+8. Every row of every file is counted for the teenager that it names, or the command stops. Only a
+   row below the headings whose cells are all blank is skipped.
 
 ## Other rules
 - A week has one limit, and every minute in it counts. In the week of the first birthday on which

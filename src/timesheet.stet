@@ -164,7 +164,10 @@ pub spec fn have_gained(
 // would leave its minutes out.
 pub fn add_csv(edit sheets: List<Timesheet>, staff: Roster, text: Str) fails BadInput {
   require sheets.size == staff.members.size
-  claim if succeeds { rows_in(text).size == row_count(text) }
+  claim if succeeds {
+    rows_in(text).size + blank_count(text, row_count(text)) == row_count(text)
+  }
+
   claim if succeeds { have_gained(sheets, old sheets, staff, rows_in(text)) }
 
   {
@@ -172,20 +175,24 @@ pub fn add_csv(edit sheets: List<Timesheet>, staff: Roster, text: Str) fails Bad
     spec var count = 0
     while reader.next() {
       invariant count >= 0 and identical(reader_after(text, count), some(reader))
-      invariant first_rows(text, count).size == count
+      invariant first_rows(text, count).size + blank_count(text, count) == count
       invariant count + csv.table_of(reader.remaining(), ',').size == row_count(text)
       invariant reader.separator_byte() == ',' and not reader.is_exact()
       invariant have_gained(sheets, old sheets, staff, first_rows(text, count))
 
-      refuse_joined_rows(reader.row, reader.line)
-      row = current_row(reader)
-      spec before = sheets
-      add_row(edit sheets, staff, row) catch e {
-        fail BadInput { message: "line {reader.line}: {e.message}" }
+      // A spreadsheet saves an empty row as a line of commas.
+      if not reader.row.all(cell => cell.is_blank()) {
+        refuse_joined_rows(reader.row, reader.line)
+        row = current_row(reader)
+        spec before = sheets
+        add_row(edit sheets, staff, row) catch e {
+          fail BadInput { message: "line {reader.line}: {e.message}" }
+        }
+
+        proof gains_add_up(old sheets, before, sheets, staff, first_rows(text, count), [row])
+        prove first_rows(text, count + 1) == first_rows(text, count) + [row]
       }
 
-      proof gains_add_up(old sheets, before, sheets, staff, first_rows(text, count), [row])
-      prove first_rows(text, count + 1) == first_rows(text, count) + [row]
       spec count += 1
     }
   } catch e {
@@ -239,7 +246,7 @@ pub spec fn row_count(text: Str) -> Int {
   max(0, csv.table_of(csv.without_bom(text, true), ',').size - 1)
 }
 
-// Those rows, each as `current_row` decodes it.
+// Those of them that aren't blank, each as `current_row` decodes it.
 pub spec fn rows_in(text: Str) -> [Row] { first_rows(text, row_count(text)) }
 
 fn add_row(edit sheets: List<Timesheet>, staff: Roster, row: Row) fails BadInput {

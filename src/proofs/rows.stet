@@ -7,11 +7,26 @@ spec fn first_rows(text: Str, count: Int) -> [Row] {
 
   if count <= 0 { return [] }
   before = first_rows(text, count - 1)
-  if reader_after(text, count) is some(reader) and row_or_none(reader) is some(row) {
+  if reader_after(text, count) is some(reader)
+      and not is_on_blank_row(reader)
+      and row_or_none(reader) is some(row) {
     before + [row]
   } else {
     before
   }
+}
+
+// How many of the first `count` rows have nothing in them.
+pub spec fn blank_count(text: Str, count: Int) -> Int {
+  decreases count
+
+  if count <= 0 { return 0 }
+  is_blank = reader_after(text, count) is some(reader) and is_on_blank_row(reader)
+  blank_count(text, count - 1) + if is_blank { 1 } else { 0 }
+}
+
+spec fn is_on_blank_row(reader: csv.Reader) -> Bool {
+  every cell in reader.row { cell.is_blank() }
 }
 
 spec fn reader_after(text: Str, count: Int) -> csv.Reader? {
