@@ -1,11 +1,6 @@
 // Calls the library directly, for a 14-year-old with two jobs on a school day.
+import teen_hours { Band, Calendar, ClockTime, Dates, Hours, Law, Rulebook, Shift, Span, Teen }
 import time { Date }
-import /src/calendar { Calendar, Dates }
-import /src/clock { ClockTime, Hours, Span }
-import /src/law { Band, Law }
-import /src/limits { Teen }
-import /src/rulebook { Rulebook }
-import /src/timeline { Shift }
 
 const monday = Date { year: 2027, month: 1, day: 11 }
 const january = Dates { first: monday.with_day(1), last: monday.with_day(31) }
@@ -15,7 +10,7 @@ fn hours(count: Int) -> Hours { Hours { minutes: count * 60 } }
 fn at(hour: Int) -> ClockTime { ClockTime { minutes: hour * 60 } }
 
 fn show(span: Span) -> Text {
-  "{clock.time_on(monday, span.start)}-{clock.time_on(monday, span.end)}"
+  "{teen_hours.time_on(monday, span.start)}-{teen_hours.time_on(monday, span.end)}"
 }
 
 fn main() {
