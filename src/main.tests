@@ -162,6 +162,13 @@ fn Booking.cells(self) -> List<Text> {
   ]
 }
 
+fn Booking.could_hide_a_shift(self) -> Bool {
+  @employer.has('\n')
+    and @employer.count(",") >= 4
+    and @employer.split_in(ascii_set(",\n")).filter(cell => cell.has(':') or cell.has('-')).size
+      >= 2
+}
+
 test "the file that trim writes has no violations" (bookings: List<Booking>) with scenarios {
   var rows = csv.Writer.for_programs(',')
   rows.write_row(["teen", "employer", "date", "start", "end"])
@@ -169,7 +176,15 @@ test "the file that trim writes has no violations" (bookings: List<Booking>) wit
   text = rows.take_text()
   with_example(() => {
     write_file("shifts.csv", text)
-    write_file("trimmed.csv", run_command("trim setup.json shifts.csv --csv").stdout)
+    trimmed = run_command("trim setup.json shifts.csv --csv")
+
+    // An employer's name that has a shift in it is written just as two ditto marks are.
+    if bookings.any(booking => booking.could_hide_a_shift()) and trimmed.exit_code == 2 {
+      expect trimmed.stderr.contains("joins several rows into one")
+      return
+    }
+
+    write_file("trimmed.csv", trimmed.stdout)
     expect run_command("check setup.json trimmed.csv")
       == CommandResult { stdout: "No violations.\n" }
     expect run_command("trim setup.json trimmed.csv")

@@ -226,15 +226,19 @@ fn open(text: Str) -> csv.Reader {
 
 // Two stray quotes, such as ditto marks, make one cell of everything between them. That's valid
 // CSV, but the shifts in it would go uncounted. Unlike a note of several lines, such a cell has a
-// whole row's commas, with a date or a time between them.
+// whole row's commas, with a date and two times between them. One of those may be mistyped.
 fn refuse_joined_rows(cells: [Text], line: Int) fails BadInput {
   for cell in cells {
     if not cell.has('\n') or cell.count(",") < cells.size - 1 { continue }
-    pieces = cell.lines().flat_map(text => text.split(',').map(piece => piece.trim()))
-    if pieces.any(piece => Date.read(piece) is not none or ClockTime.read(piece) is not none) {
+    pieces = cell.lines().flat_map(text => text.split(',').list())
+    if pieces.count(piece => is_date_or_time(piece.trim())) >= 2 {
       fail BadInput { message: "line {line}: a \" joins several rows into one: remove it" }
     }
   }
+}
+
+fn is_date_or_time(text: Str) -> Bool {
+  Date.read(text) is not none or ClockTime.read(text) is not none
 }
 
 fn current_row(reader: csv.Reader) -> Row {

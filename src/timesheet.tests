@@ -108,6 +108,11 @@ test "a note may have several lines, with commas or dates in them" {
   expect sheets[0].shifts.size == 1
 }
 
+test "one time among a cell's commas isn't taken for a shift" {
+  sheets = read(["{header}Omar,\",,,2:00\n,\",2027-01-08,0:00,0:01\n"])
+  expect sheets[1].employers == [",,,2:00\n,"]
+}
+
 test "a spreadsheet's blank row is skipped" {
   sheets = read(["{header}Maya,A,2027-01-11,16:00,17:00\n,,,,\n"])
   expect sheets[0].shifts.size == 1
