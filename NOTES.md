@@ -11,7 +11,25 @@
   toward the limits, and are a violation of the shift that starts later.
 - **What about the nights when the clocks change?** The spec has no time zones, so times are as on
   the wall clock and every date has 24 hours. If local limits allow work during the change itself,
-  a shift that spans it is counted an hour too long or too short.
+  a shift that spans it is counted an hour too long or too short. So 00:00-08:00 on the night that
+  they go back passes an 8:00 limit, with nine hours worked. The alternative is a time zone in the
+  setup.
+- **Should a date in the setup that looks mistyped be refused?** It's taken as written, even if that
+  loosens the limits. A spring term given last year's number leaves the whole spring without school
+  days, and a birth in 1911 gets the oldest band. Refusing a term outside `covers` would catch the
+  first, but staff could then not keep past terms in the file.
+- **Does a curfew last through the night if `earliest_start` is 00:00?** No, a new date begins at its
+  earliest start, so with a 22:00 curfew only 22:00-24:00 is banned. The alternative is to refuse such
+  a band, unless its curfews are 24:00.
+- **Do class hours bind someone whose band has no limits?** Yes, at any age, since they belong to the
+  school. The alternative is a setting in each band. A school also has only one set of class hours,
+  so half days, or a move to a school with other hours, can't be written.
+- **Is the same shift, listed twice, one shift or two?** Two that overlap, even if one file was named
+  twice. `trim` then says "drop the shift" of the copy, which could be read as dropping both. The
+  alternative is to count identical rows once.
+- **Should a trim leave only shifts that someone would work?** It has no shortest shift, so it may
+  keep one minute, or split a shift. It also treats every shift as a plan that can still change, so it
+  may cut hours that were already worked. The alternatives are a least length and a first date to cut.
 
 ## Rules that must always hold
 1. Minutes from all of a teenager's employers count toward the same limits.
@@ -34,7 +52,7 @@
 - A day's or a week's limit is broken by its latest minutes, whoever the employer is. When marking,
   minutes at banned times count toward those limits too.
 - A trim first cuts banned times, and then the latest minutes of each day and week, so it may cut less
-  than was marked. It treats every shift as a plan that can still change, and has no shortest shift.
+  than was marked.
 - A curfew after midnight belongs to the evening before, and goes by the teenager's age on that date.
 - Names match whatever their case or the spaces around them. A shift for an unknown name, or one that
   ends when it starts, stops the command, and so does a date that a calendar doesn't cover.
