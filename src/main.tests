@@ -146,6 +146,59 @@ test "every teenager is trimmed, and names that look like formulas read back" wi
   })
 }
 
+// Maya is 15, and the band from 18 has no limits.
+const northgate = """
+  \{
+    "law": \{ "bands": [
+      \{ "from_age": 14, "school_day": "3:00", "other_day": "8:00",
+        "school_week": "18:00", "other_week": "40:00",
+        "earliest_start": "07:00", "school_night_curfew": "19:00", "other_night_curfew": "21:00" },
+      \{ "from_age": 18, "school_day": "24:00", "other_day": "24:00",
+        "school_week": "168:00", "other_week": "168:00",
+        "earliest_start": "00:00", "school_night_curfew": "24:00", "other_night_curfew": "24:00" }
+    ] },
+    "schools": \{
+      "Northgate": \{ "covers": \{ "first": "2026-08-01", "last": "2027-07-31" }, "terms": [
+        \{ "first": "2026-09-01", "last": "2026-12-18" },
+        \{ "first": "2027-01-04", "last": "2027-06-11" }
+      ], "breaks": [] }
+    },
+    "teens": [
+      \{ "name": "Maya", "born": "2011-05-10", "school": "Northgate" },
+      \{ "name": "Omar", "born": "2008-08-02", "school": "Northgate" }
+    ]
+  }
+  """
+
+const header = "teen,employer,date,start,end\n"
+
+// Every command has to stop at this setup, whoever is asked about.
+fn expect_refused(wrong_setup: Str, message: Str) {
+  with_example(() => {
+    write_file("setup.json", wrong_setup)
+    write_file("a.csv", "{header}Maya,Bakery,2027-01-11,13:00,21:00\n")
+    monday = "--from 2027-01-11 --to 2027-01-11"
+    commands = ["limits {monday}", "check", "trim", "trim --csv", "room {monday}"]
+    for command in commands {
+      files = if command.starts_with("limits") { "setup.json" } else { "setup.json a.csv" }
+      for teen in ["", "--teen Maya", "--teen Omar"] {
+        expect run_command("{command} {files} {teen}") == refusal("setup.json: {message}")
+      }
+    }
+  })
+}
+
+test "a wrong year can't turn school days into days off" with scenarios {
+  (right, wrong, date) = each(
+    (`"2027-01-04", "last": "2027-06-11"`, `"2026-01-04", "last": "2026-06-11"`, "2026-01-04"),
+    (`[]`, `[{ "first": "2026-03-22", "last": "2027-03-26" }]`, "2026-03-22"),
+  )
+  expect_refused(
+    northgate.replace(right, wrong),
+    "Northgate's calendar has {date}, which is outside `covers`, 2026-08-01 to 2027-07-31",
+  )
+}
+
 type DayOfJanuary = Int where 8 <= it <= 19
 data Booking { is_maya: Bool, employer: Text, day: DayOfJanuary, start: u16, length: u16 }
 
