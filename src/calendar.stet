@@ -39,6 +39,14 @@ pub data Calendar {
   class_hours: ClassHours? = none,
 }
 
+// Whether staff gave the date, by itself or as part of a term or a break.
+pub spec fn Calendar.mentions(self, date: Date) -> Bool {
+  (any term in @terms { term.has(date) })
+    or (any dates in @breaks { dates.has(date) })
+    or @holidays.has(date)
+    or @extra_days.has(date)
+}
+
 // Returns none if the calendar doesn't cover the date.
 pub fn Calendar.is_school_day(self, date: Date) -> Bool? {
   spec is_usual = (any term in @terms { term.has(date) })

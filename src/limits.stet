@@ -6,6 +6,10 @@ import ./law { Band, Law, age_on }
 
 pub data Teen { born: Date, school: Calendar }
 
+pub proof fn no_date_is_ignored(teen: Teen, date: Date) {
+  claim if teen.school.mentions(date) { teen.school.is_school_day(date) is not none }
+}
+
 pub data DayLimits {
   date: Date,
   age: Int,

@@ -59,6 +59,15 @@ fn Roster.from_setup(setup: Setup) -> Roster fails BadInput {
     every i, member in result.members { is_listed_as(member, setup.teens[i], setup) }
   }
 
+  // This goes for a school that nobody attends, too.
+  claim if succeeds {
+    every _, school in setup.schools {
+      every date: Date {
+        if school.mentions(date) { school.covers.has(date) }
+      }
+    }
+  }
+
   var members = List<Member>(), by_name = Map<Text, Size>()
   for at, entry in setup.teens {
     invariant members.size == at and indexes(by_name, members)
