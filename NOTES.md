@@ -14,10 +14,8 @@
   a shift that spans it is counted an hour too long or too short. So 00:00-08:00 on the night that
   they go back passes an 8:00 limit, with nine hours worked. The alternative is a time zone in the
   setup.
-- **Should a date in the setup that looks mistyped be refused?** It's taken as written, even if that
-  loosens the limits. A spring term given last year's number leaves the whole spring without school
-  days, and a birth in 1911 gets the oldest band. Refusing a term outside `covers` would catch the
-  first, but staff could then not keep past terms in the file.
+- **Should a birth that looks mistyped be refused?** It's taken as written, even if that loosens the
+  limits. A birth in 1911 gets the oldest band.
 - **Does a curfew last through the night if `earliest_start` is 00:00?** No, a new date begins at its
   earliest start, so with a 22:00 curfew only 22:00-24:00 is banned. The alternative is to refuse such
   a band, unless its curfews are 24:00.
@@ -42,6 +40,7 @@
 7. A date that the school's calendar doesn't cover is never taken for a day off.
 8. Every row of every file is counted for the teenager that it names, or the command stops. Only a
    row below the headings whose cells are all blank is skipped.
+9. No date that staff write in a calendar is ignored for lying outside what it covers.
 
 ## Other rules
 - A week has one limit, and every minute in it counts. In the week of the first birthday on which

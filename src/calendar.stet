@@ -13,6 +13,12 @@ pub fn Dates.has(self, date: Date) -> Bool {
   @first <= date <= @last
 }
 
+// Returns the first or last date of one of the others, if it isn't among these.
+fn Dates.end_outside(self, others: [Dates]) -> Date? {
+  other = try others.first_where(dates => not @has(dates.first) or not @has(dates.last))
+  if @has(other.first) { other.last } else { other.first }
+}
+
 // Days are numbered from Thursday 1970-01-01.
 pub spec fn falls_on(date: Date, weekday: Weekday) -> Bool {
   date.day_number().floor_mod(7) == match weekday {
@@ -47,8 +53,25 @@ pub spec fn Calendar.mentions(self, date: Date) -> Bool {
     or @extra_days.has(date)
 }
 
+// Returns a date that the calendar gives but doesn't cover. That's most likely a wrong year, which
+// would turn school days into days off, so such a calendar can't be used.
+pub fn Calendar.stray_date(self) -> Date? {
+  claim if result is some(date) { @mentions(date) and not @covers.has(date) }
+  claim if result is none {
+    every date: Date {
+      if @mentions(date) { @covers.has(date) }
+    }
+  }
+
+  @covers.end_outside(@terms)
+    else @covers.end_outside(@breaks)
+    else @holidays.first_where(date => not @covers.has(date))
+    else @extra_days.first_where(date => not @covers.has(date))
+}
+
 // Returns none if the calendar doesn't cover the date.
 pub fn Calendar.is_school_day(self, date: Date) -> Bool? {
+  require @stray_date() is none
   spec is_usual = (any term in @terms { term.has(date) })
     and (any weekday in @weekdays { falls_on(date, weekday) })
   spec is_closed = @holidays.has(date) or any dates in @breaks { dates.has(date) }
@@ -66,6 +89,7 @@ pub fn Calendar.is_school_day(self, date: Date) -> Bool? {
 
 // Returns none if the answer depends on a date that the calendar doesn't cover.
 pub fn Calendar.has_school_in(self, week: [Date]) -> Bool? {
+  require @stray_date() is none
   claim (result == true) == week.any(date => @is_school_day(date) == true)
   claim (result == false) == week.all(date => @is_school_day(date) == false)
 

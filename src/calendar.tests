@@ -32,6 +32,22 @@ test "one school day makes a school week" {
 
 test "a week that's partly covered is unknown, unless it has a school day" {
   expect is_school_week(lincoln_high(), "2027-08-16") is none
-  school = Calendar { ..lincoln_high(), covers: dates("2027-01-06", "2027-06-30") }
+  from_wednesday = dates("2027-01-06", "2027-06-30")
+  school = Calendar { covers: from_wednesday, terms: [from_wednesday] }
   expect is_school_week(school, "2027-01-06") == true
+}
+
+test "a calendar may give the first and last dates that it covers, and none beyond them" {
+  (day, is_stray) =
+    each(("2026-11-30", true), ("2026-12-01", false), ("2027-08-18", false), ("2027-08-19", true))
+  to_day = dates(min(day, "2027-03-01"), max(day, "2027-03-01"))
+  var school = lincoln_high()
+  match each(0..4) {
+    0 => school.terms.push(to_day)
+    1 => school.breaks.push(to_day)
+    2 => school.holidays.push(date(day))
+    else => school.extra_days.push(date(day))
+  }
+
+  expect school.stray_date() == if is_stray { date(day) } else { none }
 }

@@ -5,6 +5,7 @@ import ./clock { ClockTime, Hours, Span, minutes_per_day }
 import ./law { Band, Law, age_on }
 
 pub data Teen { born: Date, school: Calendar }
+  where school.stray_date() is none, "the school's calendar has a date outside `covers`"
 
 pub proof fn no_date_is_ignored(teen: Teen, date: Date) {
   claim if teen.school.mentions(date) { teen.school.is_school_day(date) is not none }

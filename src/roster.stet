@@ -68,6 +68,13 @@ fn Roster.from_setup(setup: Setup) -> Roster fails BadInput {
     }
   }
 
+  for name, school in setup.schools {
+    if school.stray_date() is some(date) {
+      covers = "`covers`, {school.covers.first} to {school.covers.last}"
+      fail BadInput { message: "{name}'s calendar has {date}, which is outside {covers}" }
+    }
+  }
+
   var members = List<Member>(), by_name = Map<Text, Size>()
   for at, entry in setup.teens {
     invariant members.size == at and indexes(by_name, members)

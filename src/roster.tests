@@ -30,3 +30,9 @@ test "each teenager needs a name of their own, and a school with a calendar" {
   expect complaint("Omar", " ").contains("can't be blank")
   expect complaint(`: "Lincoln High"`, `: "Lincoln"`) == "Maya's school, Lincoln, has no calendar"
 }
+
+test "a date outside `covers` is refused, even at a school that nobody attends" {
+  unused = `"schools": { "Hill": { "covers": { "first": "2027-01-04", "last": "2027-01-08" },`
+  expect complaint(`"schools": {`, unused + `"terms": [], "extra_days": ["2027-01-09"] },`)
+    == "Hill's calendar has 2027-01-09, which is outside `covers`, 2027-01-04 to 2027-01-08"
+}

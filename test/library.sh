@@ -15,3 +15,15 @@ keep 15:00-17:00 of shift 1
 keep 17:00-18:00 of shift 2
 the first shift alone leaves 60 minutes
 END
+
+# Runs the demo with one slip in it, which a type's `where` has to stop before anything is answered.
+cp src/main.stet ../demo.stet
+expect_refused() {
+  sed "$1" ../demo.stet > src/main.stet
+  if stet run src/main.stet > printed 2> err || [ -s printed ] || ! grep -q '^stopped: Where' err; then
+    echo "$1: expected a refusal, but got: $(cat printed err)"
+    exit 1
+  fi
+}
+
+expect_refused 's|terms: \[january\]|&, holidays: [Date { ..monday, year: 2026 }]|'
