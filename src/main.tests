@@ -199,6 +199,19 @@ test "a wrong year can't turn school days into days off" with scenarios {
   )
 }
 
+test "a curfew can't end at midnight" with scenarios {
+  (school_night, other_night) = each(("22:00", "24:00"), ("24:00", "25:00"))
+  wrong = northgate
+    .replace(`"07:00"`, `"00:00"`)
+    .replace(`"19:00"`, "\"{school_night}\"")
+    .replace(`"21:00"`, "\"{other_night}\"")
+  expect_refused(
+    wrong,
+    "\"law.bands[0]\": `earliest_start` can only be 00:00 if both curfews are 24:00: "
+      + "write the time at which the curfew ends",
+  )
+}
+
 type DayOfJanuary = Int where 8 <= it <= 19
 data Booking { is_maya: Bool, employer: Text, day: DayOfJanuary, start: u16, length: u16 }
 
