@@ -1,7 +1,9 @@
 // Puts every kind of limit in one form: at most so many minutes of work in a window of time. A
 // curfew is a cap of no minutes. Checks, trims and room all go by the same caps.
+import time { Date }
 import ./clock { ClockTime, Hours, Minute, Span, minutes_per_day }
-import ./limits { DayLimits, agree }
+import ./law { Law }
+import ./limits { DayLimits, Teen, agree, limits_on }
 import ./timeline { Shift, time_at_work, worked }
 
 // A rule that work can break, with the limit that it sets.
@@ -51,6 +53,18 @@ pub spec fn governs(day: DayLimits, rule: Rule, minute: Int) -> Bool {
     :after_curfew(curfew) => curfew == allowed.curfew and now >= curfew.minutes
     :over_daily(limit) => limit == allowed.daily
     :overlap | :too_young | :over_weekly(_) => false
+  }
+}
+
+// Once a curfew has begun, midnight doesn't lift it, unless that brings a birthday with new limits.
+pub proof fn curfew_lasts_past_midnight(law: Law, teen: Teen, date: Date) {
+  claim if limits_on(law, teen, date) returns evening
+      and evening.allowed is some(allowed)
+      and governs(evening, :after_curfew(allowed.curfew), clock.whole_day(date).end - 1)
+      and date.plus_days(1) is some(tomorrow)
+      and law.band_on(teen.born, tomorrow) == law.band_on(teen.born, date)
+      and limits_on(law, teen, tomorrow) returns night {
+    governs(night, :too_early(allowed.earliest_start), clock.midnight(tomorrow))
   }
 }
 

@@ -1,4 +1,3 @@
-import ./limits { Teen, limits_on }
 import ./samples { at, date, hours, lincoln_high, local_law }
 
 fn rules_for(born: Str, days: [Str]) -> List<Rule> {

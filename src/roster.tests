@@ -1,7 +1,7 @@
 const setup: Str = embed "../example/setup.json"
 
-fn complaint(right: Str, wrong: Str) -> Text {
-  _ = Roster.parse(setup.replace(right, wrong)) catch e { return e.message }
+fn complaint(right: Str, wrong: Str, text: Str = setup) -> Text {
+  _ = Roster.parse(text.replace(right, wrong)) catch e { return e.message }
   "accepted"
 }
 
@@ -35,4 +35,20 @@ test "a date outside `covers` is refused, even at a school that nobody attends" 
   unused = `"schools": { "Hill": { "covers": { "first": "2027-01-04", "last": "2027-01-08" },`
   expect complaint(`"schools": {`, unused + `"terms": [], "extra_days": ["2027-01-09"] },`)
     == "Hill's calendar has 2027-01-09, which is outside `covers`, 2027-01-04 to 2027-01-08"
+}
+
+test "a band may start at 00:00 only if it has no curfew to lift" {
+  start = each("00:00", "0:00", "00:01")
+  times = ["00:00", "22:00", "23:59", "24:00", "24:01", "25:00"]
+  (school_night, other_night) = (each(times), each(times))
+  changed = setup
+    .replace("05:00", start)
+    .replace(`"school_night_curfew": "22:00"`, "\"school_night_curfew\": \"{school_night}\"")
+  answer = complaint("24:30", other_night, changed)
+
+  if start != "00:01" and not (school_night == "24:00" and other_night == "24:00") {
+    expect answer.contains("`earliest_start`") and answer.contains("at which the curfew ends")
+  } else {
+    expect (answer == "accepted") == (school_night != "00:00" and other_night != "00:00")
+  }
 }
