@@ -16,9 +16,6 @@
   setup.
 - **Should a birth that looks mistyped be refused?** It's taken as written, even if that loosens the
   limits. A birth in 1911 gets the oldest band.
-- **Does a curfew last through the night if `earliest_start` is 00:00?** No, a new date begins at its
-  earliest start, so with a 22:00 curfew only 22:00-24:00 is banned. The alternative is to refuse such
-  a band, unless its curfews are 24:00.
 - **Do class hours bind someone whose band has no limits?** Yes, at any age, since they belong to the
   school. The alternative is a setting in each band. A school also has only one set of class hours,
   so half days, or a move to a school with other hours, can't be written.

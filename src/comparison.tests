@@ -113,3 +113,13 @@ test "the marks, the trim and the room are the model's in a busy world" (seed: u
   compare_trim(world)
   compare_room(world, day)
 }
+
+// Generated bands seldom have the only curfews that go with an earliest start of 00:00.
+test "they're also the model's if a band bans no time of day" (seed: u64, day: Day, which: u8) {
+  var world = busy_world(seed)
+  at = Int(which) % world.bands.size
+  world.bands[at] = Ages { ..world.bands[at], earliest: 0, curfew: [1440, 1440] }
+  compare_marks(world)
+  compare_trim(world)
+  compare_room(world, day)
+}

@@ -16,6 +16,10 @@ pub data Band {
   other_night_curfew: ClockTime,
 }
   where earliest_start.minutes < clock.minutes_per_day, "`earliest_start` must be before 24:00",
+    // The earliest start is also where the night's ban ends.
+    earliest_start.minutes > 0
+      or school_night_curfew.minutes == other_night_curfew.minutes == clock.minutes_per_day,
+    "`earliest_start` can only be 00:00 if both curfews are 24:00: write the time at which the curfew ends",
     earliest_start.minutes < min(school_night_curfew.minutes, other_night_curfew.minutes),
     "a curfew must be after `earliest_start`: write 19:00 for 7 pm, and 24:30 for half past midnight"
 

@@ -30,7 +30,7 @@ pub data Ages {
   weekly: [Weekly; 2],
   earliest: Start,
   curfew: [End; 2],
-} where earliest < min(curfew[0], curfew[1])
+} where earliest < min(curfew[0], curfew[1]), earliest > 0 or curfew == [1440, 1440]
 
 pub data Days { first: CalendarDay, last: CalendarDay } where first <= last
 pub data Classes { start: Start, end: Daily } where start < end

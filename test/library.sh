@@ -27,3 +27,4 @@ expect_refused() {
 }
 
 expect_refused 's|terms: \[january\]|&, holidays: [Date { ..monday, year: 2026 }]|'
+expect_refused 's|earliest_start: at(7)|earliest_start: at(0)|'
