@@ -212,6 +212,40 @@ test "a curfew can't end at midnight" with scenarios {
   )
 }
 
+test "a mistyped birth can't give a child an adult's limits" with scenarios {
+  (right, wrong, who) = each(
+    ("2011-05-10", "2001-05-10", "Maya, born 2001-05-10, would be 25"),
+    ("2011-05-10", "1911-05-10", "Maya, born 1911-05-10, would be 115"),
+    ("2008-08-02", "2004-08-01", "Omar, born 2004-08-01, would be 22"),
+  )
+  expect_refused(
+    northgate.replace(right, wrong),
+    "{who} on 2026-08-01, when Northgate's calendar begins, and has to be under 22",
+  )
+}
+
+test "a setup at the very edge of each refusal is accepted" with scenarios {
+  edge = northgate
+    .replace("2008-08-02", "2004-08-02")
+    .replace("2026-09-01", "2026-08-01")
+    .replace("2027-06-11", "2027-07-31")
+    .replace(`"breaks": []`, `"holidays": ["2026-08-01"], "extra_days": ["2027-07-31"]`)
+  with_example(() => {
+    write_file("setup.json", edge)
+    rows = "Maya,Bakery,2027-01-11,13:00,21:00\nOmar,Diner,2027-01-11,21:00,02:00\n"
+    write_file("a.csv", header + rows)
+    expect run_command("check setup.json a.csv") == CommandResult {
+      exit_code: 1,
+      stdout: """
+        Teen  Employer  Date            Shift        Part         Why
+        Maya  Bakery    Mon 2027-01-11  13:00-21:00  16:00-21:00  over 3:00 in the day
+        Maya  Bakery    Mon 2027-01-11  13:00-21:00  19:00-21:00  after the 19:00 curfew
+
+        """,
+    }
+  })
+}
+
 type DayOfJanuary = Int where 8 <= it <= 19
 data Booking { is_maya: Bool, employer: Text, day: DayOfJanuary, start: u16, length: u16 }
 
