@@ -3,7 +3,7 @@ import json { Json }
 import time { Date }
 import unicode
 import ./calendar { Calendar, Dates }
-import ./law { Law }
+import ./law { Law, has_turned }
 import ./limits { Teen }
 import ./rulebook { Rulebook }
 
@@ -30,6 +30,9 @@ pub type Roster {
   by_name: Map<Text, Size>,
 }
   claim indexes(@by_name, @members)
+  claim every member in @members {
+    not has_turned(member.teen.born, 22, member.teen.school.covers.first)
+  }
 
 spec fn indexes(by_name: Map<Text, Size>, members: [Member]) -> Bool {
   (every i, member in members { by_name.get(unicode.name_key(member.name)) == i })
