@@ -14,8 +14,6 @@
   a shift that spans it is counted an hour too long or too short. So 00:00-08:00 on the night that
   they go back passes an 8:00 limit, with nine hours worked. The alternative is a time zone in the
   setup.
-- **Should a birth that looks mistyped be refused?** It's taken as written, even if that loosens the
-  limits. A birth in 1911 gets the oldest band.
 - **Do class hours bind someone whose band has no limits?** Yes, at any age, since they belong to the
   school. The alternative is a setting in each band. A school also has only one set of class hours,
   so half days, or a move to a school with other hours, can't be written.

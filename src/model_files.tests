@@ -62,7 +62,7 @@ pub fn setup_file(world: World) -> Text {
     ("bands", array(world.bands.map(band_json))),
     ("week_starts_on", quoted(world.week_starts_on.name)),
   ])
-  ben = teen_json("Ben", Date { year: 1950, month: 6, day: 1 }, "Closed")
+  ben = teen_json("Ben", Date { year: world.date(0).year - 21, month: 6, day: 1 }, "Closed")
   object([
     ("law", law),
     (

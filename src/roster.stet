@@ -3,12 +3,15 @@ import json { Json }
 import time { Date }
 import unicode
 import ./calendar { Calendar, Dates }
-import ./law { Law, has_turned }
+import ./law { Law, age_on, has_turned }
 import ./limits { Teen }
 import ./rulebook { Rulebook }
 
 // A mistake in what staff supplied, in words for them.
 pub data BadInput { message: Text }
+
+// A birth that gives this age is taken for a typo, which could give a child an adult's limits.
+const too_old = 22
 
 type Name = Text where not unicode.trim(it).is_empty(), "can't be blank"
 
@@ -84,6 +87,13 @@ fn Roster.from_setup(setup: Setup) -> Roster fails BadInput {
 
     school = setup.schools.get(entry.school)
       else fail BadInput { message: "{entry.name}'s school, {entry.school}, has no calendar" }
+    age = age_on(entry.born, school.covers.first)
+    if age >= too_old {
+      who = "{entry.name}, born {entry.born}, would be {age}"
+      when = "on {school.covers.first}, when {entry.school}'s calendar begins"
+      fail BadInput { message: "{who} {when}, and has to be under {too_old}" }
+    }
+
     key = unicode.name_key(entry.name)
     if by_name.has(key) {
       fail BadInput { message: "two teenagers are named {entry.name}" }

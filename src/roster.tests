@@ -52,3 +52,16 @@ test "a band may start at 00:00 only if it has no curfew to lift" {
     expect (answer == "accepted") == (school_night != "00:00" and other_night != "00:00")
   }
 }
+
+test "someone born on 29 February is too old from 1 March" {
+  leapling = setup.replace("2012-10-01", "2004-02-29")
+  expect complaint("2026-08-03", "2026-02-28", leapling) == "accepted"
+  expect complaint("2026-08-03", "2026-03-01", leapling).starts_with("Omar, born 2004-02-29,")
+}
+
+test "an age goes by the calendar of the teenager's own school" {
+  covers = `Academy": {` + "\n" + `      "covers": { "first": `
+  earlier = setup.replace(covers + `"2026-08-03"`, covers + `"2025-08-03"`)
+  expect complaint("2012-10-01", "2004-01-01", earlier) == "accepted"
+  expect complaint("2011-01-13", "2004-01-01", earlier).starts_with("Maya, born 2004-01-01,")
+}
