@@ -246,6 +246,41 @@ test "a setup at the very edge of each refusal is accepted" with scenarios {
   })
 }
 
+test "trim tells a copy from a shift that has to be dropped" with scenarios {
+  with_example(() => {
+    write_file("setup.json", northgate)
+    write_file(
+      "a.csv",
+      """
+        teen,employer,date,start,end
+        Maya,Bakery,2027-01-11,17:00,20:00
+        Maya,Bakery,2027-01-16,10:00,14:00
+        """,
+    )
+    write_file(
+      "b.csv",
+      """
+        teen,employer,date,start,end
+        maya,BAKERY,2027-01-11,17:00,20:00
+        Maya,Cinema,2027-01-16,10:00,14:00
+        Maya,Bakery,2027-01-16,10:00,14:00
+        Maya,Bakery,2027-01-16,10:00,13:00
+        """,
+    )
+    expect run_command("trim setup.json a.csv b.csv") == CommandResult {
+      stdout: """
+        Teen  Employer  Date            Shift         Cut  Suggested
+        Maya  Bakery    Mon 2027-01-11  17:00-20:00  1:00  17:00-19:00
+        Maya  BAKERY    Mon 2027-01-11  17:00-20:00  3:00  listed twice: delete this copy
+        Maya  Cinema    Sat 2027-01-16  10:00-14:00  4:00  drop the shift
+        Maya  Bakery    Sat 2027-01-16  10:00-14:00  4:00  listed twice: delete this copy
+        Maya  Bakery    Sat 2027-01-16  10:00-13:00  3:00  drop the shift
+
+        """,
+    }
+  })
+}
+
 type DayOfJanuary = Int where 8 <= it <= 19
 data Booking { is_maya: Bool, employer: Text, day: DayOfJanuary, start: u16, length: u16 }
 
