@@ -327,6 +327,54 @@ test "the file that trim writes has no violations" (bookings: List<Booking>) wit
   })
 }
 
+// There are few shifts to list, so they often repeat, and each can be written in two ways.
+data Listing { is_maya: Bool, is_cafe: Bool, times: Int where 0 <= it < 5, is_respelled: Bool }
+
+// In each pair, the rows have the same first and last minute.
+const listed_times: [[Str; 2]; 5] = [
+  ["2027-01-11,16:00,18:00", "2027-01-11, 16:00 ,18:00"],
+  ["2027-01-11,16:00,18:01", "2027-01-10,40:00,42:01"],
+  ["2027-01-11,16:01,18:00", "2027-01-10,40:01,42:00"],
+  ["2027-01-12,16:00,18:00", "2027-01-11,40:00,42:00"],
+  ["2027-01-15,20:00,00:30", "2027-01-15,20:00,24:30"],
+]
+
+fn Listing.employer(self) -> Str {
+  spellings = if @is_cafe { ["Café", "CAFE\u{301}"] } else { ["Bakery", "bakery"] }
+  spellings[if @is_respelled { 1 } else { 0 }]
+}
+
+fn Listing.row(self) -> Text {
+  spelling = if @is_respelled { 1 } else { 0 }
+  teen = if @is_maya { ["Maya", " MAYA"] } else { ["Omar", "omar"] }
+  "{teen[spelling]},{@employer()},{listed_times[@times][spelling]}\n"
+}
+
+fn trim_rows(first_file: [Listing], second_file: [Listing]) -> List<List<Text>> {
+  write_file("a.csv", header + first_file.map(listing => listing.row()).join(""))
+  write_file("b.csv", header + second_file.map(listing => listing.row()).join(""))
+  table_rows(run_command("trim setup.json a.csv b.csv").stdout)
+}
+
+test "trim names just the copies, and advises on the rest as if they weren't there" (
+  first_file: List<Listing>,
+  second_file: List<Listing>,
+) with scenarios {
+  var seen = Set<(Bool, Bool, Int)>(), originals = List<Listing>(), copies = List<Listing>()
+  for listing in first_file + second_file {
+    is_new = seen.add((listing.is_maya, listing.is_cafe, listing.times))
+    if is_new { originals.push(listing) } else { copies.push(listing) }
+  }
+
+  with_example(() => {
+    rows = trim_rows(first_file, second_file)
+    advice = "listed twice: delete this copy"
+    expect rows.filter(row => row[5] != advice) == trim_rows(originals, [])
+    expect rows.filter(row => row[5] == advice).map(row => (row[0] == "Maya", row[1])).sorted()
+      == copies.map(listing => (listing.is_maya, "{listing.employer()}")).sorted()
+  })
+}
+
 test "room counts the week's shifts, even those outside the dates asked for" with scenarios {
   with_example(() => {
     dates = "--from 2027-01-11 --to 2027-01-12"
