@@ -17,9 +17,6 @@
 - **Do class hours bind someone whose band has no limits?** Yes, at any age, since they belong to the
   school. The alternative is a setting in each band. A school also has only one set of class hours,
   so half days, or a move to a school with other hours, can't be written.
-- **Is the same shift, listed twice, one shift or two?** Two that overlap, even if one file was named
-  twice. `trim` then says "drop the shift" of the copy, which could be read as dropping both. The
-  alternative is to count identical rows once.
 - **Should a trim leave only shifts that someone would work?** It has no shortest shift, so it may
   keep one minute, or split a shift. It also treats every shift as a plan that can still change, so it
   may cut hours that were already worked. The alternatives are a least length and a first date to cut.
@@ -48,6 +45,8 @@
 - A trim first cuts banned times, and then the latest minutes of each day and week, so it may cut less
   than was marked.
 - A curfew after midnight belongs to the evening before, and goes by the teenager's age on that date.
+- Only `trim`'s table tells a copy from a shift. `check` marks it as an overlap. A file that's named
+  twice makes a copy of each of its rows.
 - Names match whatever their case or the spaces around them. A shift for an unknown name, or one that
   ends when it starts, stops the command, and so does a date that a calendar doesn't cover.
 - A shift whose start is written past 24:00 is shown under the next date. It stops the command if its

@@ -91,7 +91,8 @@ pub fn trims_table(staff: Roster, members: [Size], sheets: [Timesheet]) -> Text?
     for suggestion in sheet.suggestions(sheet.trim(staff, member)) {
       var row = shift_columns(staff.members[member].name, sheet, suggestion.id)
       row.push(clock.format_hours(suggestion.minutes_cut))
-      row.push(show_spans(suggestion.keep, sheet.date_of(suggestion.id), if_none: "drop the shift"))
+      advice = if suggestion.is_copy { "listed twice: delete this copy" } else { "drop the shift" }
+      row.push(show_spans(suggestion.keep, sheet.date_of(suggestion.id), if_none: advice))
       rows.push(row)
     }
   }
