@@ -246,6 +246,15 @@ test "a setup at the very edge of each refusal is accepted" with scenarios {
   })
 }
 
+test "a mistake in a calendar says whose it is" with scenarios {
+  riverside = `, "Riverside": { "covers": { "first": "2026-08-01", "last": "2027-07-31" },`
+    + ` "terms": [], "holidays": ["2027-02-30"] }`
+  expect_refused(
+    northgate.replace(`"breaks": [] }`, `"breaks": [] }` + riverside),
+    `"schools.Riverside.holidays[0], line 14": must be a date, such as 2026-01-02`,
+  )
+}
+
 test "trim tells a copy from a shift that has to be dropped" with scenarios {
   with_example(() => {
     write_file("setup.json", northgate)
