@@ -65,3 +65,52 @@ test "an age goes by the calendar of the teenager's own school" {
   expect complaint("2012-10-01", "2004-01-01", earlier) == "accepted"
   expect complaint("2011-01-13", "2004-01-01", earlier).starts_with("Maya, born 2004-01-01,")
 }
+
+const full_calendar = `{ "covers": { "first": "2026-08-03", "last": "2027-08-15" },`
+  + ` "terms": [{ "first": "2026-08-24", "last": "2026-12-18" }], "weekdays": ["monday"],`
+  + ` "breaks": [{ "first": "2026-10-12", "last": "2026-10-16" }], "holidays": ["2026-11-02"],`
+  + ` "extra_days": ["2026-11-07"], "class_hours": { "start": "08:00", "end": "15:00" } }`
+
+// Each is what's right in that calendar, and what's typed instead.
+const slips: [(Str, Str); 17] = [
+  ("2026-08-03", "2026-08-32"),
+  ("2026-12-18", "2026-08-23"),
+  ("monday", "mon"),
+  (`"2026-10-12"`, "12"),
+  (`["2026-11-02"]`, "null"),
+  ("2026-11-07", "7 Nov"),
+  ("15:00", "07:00"),
+  (`"covers": { "first": "2026-08-03", "last": "2027-08-15" },`, ""),
+  (`"terms": [{ "first": "2026-08-24", "last": "2026-12-18" }],`, ""),
+  (`, "last": "2026-10-16"`, ""),
+  (`"start": "08:00",`, ""),
+  ("holidays", "holiday"),
+  (`"weekdays"`, `"principal": "Ms. Li", "weekdays"`),
+  (`"end"`, `"lunch": "12:00", "end"`),
+  ("holidays", "extra_days"),
+  (full_calendar, "[]"),
+  (full_calendar, "null"),
+]
+
+test "whatever is wrong in a calendar, its school is named and no other" {
+  (written, name) = each(
+    ("Riverside", "Riverside"),
+    ("St. Mary's [*]", "St. Mary's [*]"),
+    (`\u00c9cole \"A\"`, `École "A"`),
+  )
+  (right, wrong) = each(slips)
+  next_school = each(`"Lincoln High": {`, `"Valley Academy": {`)
+  good = "\"{written}\": {full_calendar}, {next_school}"
+  expect complaint(next_school, good) == "accepted"
+
+  answer = complaint(next_school, good.replace(right, wrong))
+  expect answer.contains(name) and not answer.contains("Lincoln") and not answer.contains("Valley")
+}
+
+test "of several mistakes, the one that's reported is given its own school or none" {
+  bad_valley = setup.replace("2027-01-29", "2027-01-32")
+  expect complaint("2027-01-18", "2027-02-30", bad_valley).contains("Lincoln High.holidays[0]")
+  expect not complaint(`"3:00"`, `"3.5"`, bad_valley).contains("Valley")
+  twice = "\"Lincoln High\": {full_calendar}, \"Valley Academy\": \{"
+  expect complaint(`"Valley Academy": {`, twice, bad_valley).contains("Lincoln High")
+}
