@@ -53,4 +53,6 @@
   end, even on that next date, is earlier.
 - A quoted cell may have several lines, but one that looks like rows of shifts stops the command. Two
   stray quotes, such as ditto marks, would otherwise hide the shifts between them.
+- A bad value, a missing field or an unknown field in a calendar is reported with its school's name.
+  A file that isn't JSON at all is reported by its line and column.
 - A teenager has one calendar. For someone who changes school, staff write one that joins the two.

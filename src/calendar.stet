@@ -1,4 +1,5 @@
 // A school's calendar, which says whether a date is a school day.
+import json { Json }
 import time { Date }
 import ./clock { ClockTime }
 
@@ -44,6 +45,8 @@ pub data Calendar {
   extra_days: List<Date> = [],  // School days whatever the rest says, such as make-up days.
   class_hours: ClassHours? = none,
 }
+
+Calendar is Json
 
 // Whether staff gave the date, by itself or as part of a term or a break.
 pub spec fn Calendar.mentions(self, date: Date) -> Bool {

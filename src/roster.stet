@@ -46,8 +46,29 @@ spec fn indexes(by_name: Map<Text, Size>, members: [Member]) -> Bool {
 
 // An unknown field is refused, since a misspelled one would leave a limit or a holiday out.
 pub fn Roster.parse(text: Str) -> Roster fails BadInput {
-  setup = json.decode_strict<Setup>(text) catch e { fail BadInput { message: "{e}" } }
+  setup = json.decode_strict<Setup>(text) catch e { fail BadInput { message: explain(e, text) } }
   Roster.from_setup(setup)
+}
+
+// The JSON reader reports the first mistake, with a * in place of a school's name. Its `path` has
+// the name, but cut short and with any escapes still in it, so this finds the first school that
+// is listed twice or can't be read.
+fn explain(mistake: json.Error, text: Str) -> Text {
+  message = "{mistake}"
+  if not mistake.path.starts_with("schools.") { return message }
+
+  doc = json.parse_with(text, json.Options { allow_duplicates: true }) catch e { return "{e}" }
+  fields = doc.root().as_object() else return message
+  listed = fields.first_where(field => field.name == "schools") else return message
+  schools = listed.value.as_object() else return message
+  var names = Set<Text>()
+  for school in schools {
+    named = message.replace_first("schools.*", "schools.{school.name}")
+    if not names.add(school.name) { return named }
+    _ = school.value.decode_strict<Calendar>() catch _ { return named }
+  }
+
+  message
 }
 
 spec fn is_listed_as(member: Member, entry: Entry, setup: Setup) -> Bool {

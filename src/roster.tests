@@ -113,4 +113,5 @@ test "of several mistakes, the one that's reported is given its own school or no
   expect not complaint(`"3:00"`, `"3.5"`, bad_valley).contains("Valley")
   twice = "\"Lincoln High\": {full_calendar}, \"Valley Academy\": \{"
   expect complaint(`"Valley Academy": {`, twice, bad_valley).contains("Lincoln High")
+  expect complaint(`"teens"`, `"schools": { "Hill": {} }, "teens"`, bad_valley).contains("Valley")
 }
