@@ -1,22 +1,6 @@
 # Notes
 
 ## Open questions about the spec
-- **Which weekly limit governs the week of a birthday?** The stricter of the two, for the whole
-  week, since the looser one would otherwise reach back to days before the birthday. Daily limits
-  and curfews change on the birthday itself.
-- **When is a 29 February birthday in other years?** On 1 March, the later of the two choices.
-- **What is a school week?** One with at least one school day. Some laws ask for more days than
-  that, so this is the stricter reading.
-- **What if two shifts overlap?** Nobody can be in two places, so the shared minutes count once
-  toward the limits, and are a violation of the shift that starts later.
-- **What about the nights when the clocks change?** The spec has no time zones, so times are as on
-  the wall clock and every date has 24 hours. If local limits allow work during the change itself,
-  a shift that spans it is counted an hour too long or too short. So 00:00-08:00 on the night that
-  they go back passes an 8:00 limit, with nine hours worked. The alternative is a time zone in the
-  setup.
-- **Do class hours bind someone whose band has no limits?** Yes, at any age, since they belong to the
-  school. The alternative is a setting in each band. A school also has only one set of class hours,
-  so half days, or a move to a school with other hours, can't be written.
 - **Should a trim leave only shifts that someone would work?** It has no shortest shift, so it may
   keep one minute, or split a shift. It also treats every shift as a plan that can still change, so it
   may cut hours that were already worked. The alternatives are a least length and a first date to cut.
@@ -35,6 +19,14 @@
 9. No date that staff write in a calendar is ignored for lying outside what it covers.
 
 ## Other rules
+- The week of a birthday has the stricter of the two weekly limits, for the whole week. Daily limits
+  and curfews change on the birthday itself.
+- A 29 February birthday falls on 1 March in other years.
+- One school day makes a school week.
+- Minutes that two shifts share count once toward the limits, and are a violation of the shift that
+  starts later.
+- Times are as on the wall clock, and every date has 24 hours, even when the clocks change.
+- A school has one set of class hours, which binds every age, even in a band with no limits.
 - A week has one limit, and every minute in it counts. In the week of the first birthday on which
   work is allowed, that includes any minutes before the birthday, which are also marked as too young.
   That's so even if there's no shift on or after the birthday.
@@ -45,6 +37,7 @@
 - A trim first cuts banned times, and then the latest minutes of each day and week, so it may cut less
   than was marked.
 - A curfew after midnight belongs to the evening before, and goes by the teenager's age on that date.
+  If it's as late as the next morning's earliest start, as 25:00 is with 00:30, it bans nothing.
 - Only `trim`'s table tells a copy from a shift. `check` marks it as an overlap. A file that's named
   twice makes a copy of each of its rows.
 - Names match whatever their case or the spaces around them. A shift for an unknown name, or one that
