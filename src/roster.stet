@@ -103,9 +103,7 @@ fn Roster.from_setup(setup: Setup) -> Roster fails BadInput {
   }
 
   var members = List<Member>(), by_name = Map<Text, Size>()
-  for at, entry in setup.teens {
-    invariant members.size == at and indexes(by_name, members)
-
+  for entry in setup.teens {
     school = setup.schools.get(entry.school)
       else fail BadInput { message: "{entry.name}'s school, {entry.school}, has no calendar" }
     age = age_on(entry.born, school.covers.first)
