@@ -1,9 +1,7 @@
 # Notes
 
 ## Open questions about the spec
-- **Should a trim leave only shifts that someone would work?** It has no shortest shift, so it may
-  keep one minute, or split a shift. It also treats every shift as a plan that can still change, so it
-  may cut hours that were already worked. The alternatives are a least length and a first date to cut.
+None.
 
 ## Rules that must always hold
 1. Minutes from all of a teenager's employers count toward the same limits.
@@ -17,6 +15,10 @@
 8. Every row of every file is counted for the teenager that it names, or the command stops. Only a
    row below the headings whose cells are all blank is skipped.
 9. No date that staff write in a calendar is ignored for lying outside what it covers.
+10. A plan never changes a worked shift, and accepting it leaves no violation in any other shift.
+11. A plan leaves every other shift whole, drops it, or cuts it to one stretch of itself that's at
+    least the shortest length.
+12. In a plan, a shift never loses time to one whose turn comes later.
 
 ## Other rules
 - The week of a birthday has the stricter of the two weekly limits, for the whole week. Daily limits
@@ -38,12 +40,17 @@
   than was marked.
 - A curfew after midnight belongs to the evening before, and goes by the teenager's age on that date.
   If it's as late as the next morning's earliest start, as 25:00 is with 00:30, it bans nothing.
-- Only `trim`'s table tells a copy from a shift. `check` marks it as an overlap. A file that's named
-  twice makes a copy of each of its rows.
+- Only `plan` and `trim`'s table tell a copy from a shift. `check` marks it as an overlap. A file
+  that's named twice makes a copy of each of its rows.
+- In a plan, a day's or a week's limit is broken by the shift whose turn takes it over, even if that
+  isn't the latest one. Minutes that it shares with other work add nothing, so they only break the
+  limit where `check` would mark them for it.
+- A plan keeps nothing more in a day or a week that the worked shifts have already taken over its
+  limit.
 - Names match whatever their case or the spaces around them. A shift for an unknown name, or one that
   ends when it starts, stops the command, and so does a date that a calendar doesn't cover.
-- A shift whose start is written past 24:00 is shown under the next date. It stops the command if its
-  end, even on that next date, is earlier.
+- A shift whose start is written past 24:00 is shown under the next date, and a plan takes that for
+  the date on which it starts. It stops the command if its end, even on that next date, is earlier.
 - A quoted cell may have several lines, but one that looks like rows of shifts stops the command. Two
   stray quotes, such as ditto marks, would otherwise hide the shifts between them.
 - A bad value, a missing field or an unknown field in a calendar is reported with its school's name.
