@@ -271,19 +271,12 @@ pub fn Timeline.gaps_in(self, window: Span) -> Timeline {
     is_busy(result.parts, minute) == (window.has(minute) and not is_busy(@parts, minute))
   }
 
-  var gaps = Timeline { parts: [Shift { id: 0, span: window }] }
-  parts = @touching(window)
-  for at, part in parts {
-    invariant every gap in gaps.parts {
-      window.contains(gap.span) and every done in parts[..at] { not done.span.overlaps(gap.span) }
-    }
-
-    invariant every minute: Int {
-      is_busy(gaps.parts, minute) == (window.has(minute) and not is_busy(parts[..at], minute))
-    }
-
-    gaps.remove(part.span)
+  var gaps = List<Shift>(), free_from = window.start
+  for part in @touching(window) {
+    if span_between(free_from, part.span.start) is some(span) { gaps.push(Shift { id: 0, span }) }
+    free_from = part.span.end
   }
 
-  gaps
+  if span_between(free_from, window.end) is some(span) { gaps.push(Shift { id: 0, span }) }
+  Timeline { parts: gaps }
 }

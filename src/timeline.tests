@@ -28,3 +28,11 @@ test "the excess begins at the first minute over the allowance" {
   expect two_jobs().excess(window, 30) == Span { start: 100, end: 200 }
   expect two_jobs().excess(window, 0) == window
 }
+
+test "a gap runs from one part to the next, and parts that touch have none between them" {
+  work = merge([part(0, 0, 60), part(1, 60, 70), part(2, 100, 160)]).timeline
+  expect work.gaps_in(Span { start: -5, end: 200 }).parts
+    == [part(0, -5, 0), part(0, 70, 100), part(0, 160, 200)]
+  expect work.gaps_in(Span { start: 30, end: 130 }).parts == [part(0, 70, 100)]
+  expect work.gaps_in(Span { start: 10, end: 70 }).parts.is_empty()
+}
