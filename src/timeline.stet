@@ -86,6 +86,8 @@ pub proof fn counted_once(parts: [Shift], shifts: [Shift], from: Int, to: Int) {
 pub type Timeline { pub readonly parts: List<Shift> }
   claim are_in_order(@parts)
 
+pub fn Timeline.new() -> Timeline { Timeline { parts: [] } }
+
 pub data Merged { timeline: Timeline, overlaps: List<Shift> }
 
 // Where shifts overlap, the one that starts first keeps the minutes, or on a tie the one that's
@@ -202,6 +204,11 @@ pub fn Timeline.excess(self, window: Span, allowance: Size) -> Span? {
   }
 
   none
+}
+
+// Adds work at a time that's free.
+pub fn Timeline.insert(edit self, part: Shift) {
+  @parts.insert(@parts.partition_point(other => other.span.end <= part.span.start), part)
 }
 
 // Cuts a span out of the work, which splits a part in two if the span is in the middle of it.
