@@ -3,9 +3,9 @@ part proofs/rows
 
 import csv
 import time { Date }
-import unicode
 import ./calendar { Dates }
 import ./clock { ClockTime, Span, minutes_per_day }
+import ./copies
 import ./roster { BadInput, Member, Roster }
 import ./rulebook { Violation }
 import ./timeline { Shift }
@@ -101,42 +101,18 @@ pub fn Timesheet.trim(self, staff: Roster, member: Size) -> List<Shift> fails Ba
   rules.trim(@shifts) catch _ { panic("the rulebook is for these shifts' dates") }
 }
 
-// Returns whether each shift is a copy of an earlier one. Employers match as names do.
-fn Timesheet.copies(self) -> List<Bool> {
-  claim result.size == @shifts.size
-  claim every id, is_copy in result {
-    is_copy == any earlier in 0..id {
-      @shifts[earlier].span == @shifts[id].span
-        and unicode.name_key(@employers[earlier]) == unicode.name_key(@employers[id])
-    }
-  }
-
-  var seen = Set<(Span, Text)>(), copies = List<Bool>()
-  for id, shift in @shifts {
-    invariant every key in seen {
-      any earlier in 0..id {
-        key == (@shifts[earlier].span, unicode.name_key(@employers[earlier]))
-      }
-    }
-
-    copies.push(not seen.add((shift.span, unicode.name_key(@employers[id]))))
-  }
-
-  copies
-}
-
 // What to keep of a shift that can't stay as it is. If that's nothing, the shift is dropped, unless
 // it's a copy, whose minutes belong to the shift that it repeats.
 pub data Suggestion { id: Size, keep: List<Span>, minutes_cut: Int, is_copy: Bool }
 
 // Returns a suggestion for each shift that the trim changed, in order of time.
 pub fn Timesheet.suggestions(self, trimmed: [Shift]) -> List<Suggestion> {
-  copies = @copies()
+  is_copy = copies.find(@shifts, @employers)
   var all = @shifts.map(shift => Suggestion {
     id: shift.id,
     keep: [],
     minutes_cut: shift.span.minutes(),
-    is_copy: copies[shift.id],
+    is_copy: is_copy[shift.id],
   })
 
   for part in trimmed {
