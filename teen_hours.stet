@@ -8,6 +8,7 @@ import ./src/caps
 import ./src/clock
 import ./src/law
 import ./src/limits
+import ./src/plan
 import ./src/room
 import ./src/rulebook
 import ./src/timeline
@@ -23,12 +24,15 @@ pub type ClassHours = calendar.ClassHours
 pub type Dates = calendar.Dates
 pub type Weekday = calendar.Weekday
 pub type Shift = timeline.Shift
+pub type Shortest = plan.Shortest
 
 // What a rulebook answers.
 pub type DayLimits = limits.DayLimits
 pub type Allowance = limits.Allowance
 pub type Violation = rulebook.Violation
 pub type Rule = caps.Rule
+pub type Plan = plan.Plan
+pub type Turn = plan.Turn
 pub type Room = room.Room
 pub type NotCovered = limits.NotCovered
 pub type OutsidePeriod = rulebook.OutsidePeriod

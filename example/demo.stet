@@ -1,5 +1,7 @@
 // Calls the library directly, for a 14-year-old with two jobs on a school day.
-import teen_hours { Band, Calendar, ClockTime, Dates, Hours, Law, Rulebook, Shift, Span, Teen }
+import teen_hours {
+  Band, Calendar, ClockTime, Dates, Hours, Law, Rulebook, Shift, Shortest, Span, Teen,
+}
 import time { Date }
 
 const monday = Date { year: 2027, month: 1, day: 11 }
@@ -41,6 +43,11 @@ fn main() {
   }
 
   for part in rules.trim(shifts) { Console.print("keep {show(part.span)} of shift {part.id}") }
+
+  plan = rules.plan(shifts, ["Bakery", "Cinema"], monday, Shortest { minutes: 90 })
+  for part in plan.schedule() {
+    Console.print("plan on {show(part.span)} of shift {part.id}")
+  }
 
   Console.print("the first shift alone leaves {rules.room(shifts[..1])[0].minutes} minutes")
 }

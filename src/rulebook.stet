@@ -2,13 +2,16 @@
 // that teenager's shifts.
 part proofs/trims
 
+import time { Date }
 import ./calendar { Dates }
 import ./caps {
   Cap, Rule, are_nested, breaks, is_spent, is_within, is_within_all, keeps_to, stand_for,
 }
 import ./clock { Minute, Span }
+import ./copies
 import ./law { Law }
 import ./limits { DayLimits, NotCovered, Teen }
+import ./plan { Plan, Shortest, default_shortest, take_turns }
 import ./room { Room, filling_is_safe, fits, is_room_on, is_safe, room_in }
 import ./timeline { Shift, Timeline, are_apart, is_at_work, is_double_booked, is_part_of }
 import ./timeline { is_busy, time_at_work, total_minutes, worked }
@@ -230,6 +233,37 @@ pub fn Rulebook.trim(self, shifts: [Shift]) -> List<Shift> fails OutsidePeriod {
 
   proof caps.spent_caps_are_broken_rules(work.parts, @caps, @days)
   work.parts
+}
+
+// Plans the days from a date on, so that each shift stays whole, is cut to one stretch or is
+// dropped. Those that start before that date were worked, and stay whole. `employers` has each
+// shift's employer, in the same order, by which a copy is told from a shift.
+pub fn Rulebook.plan(
+  self,
+  shifts: [Shift],
+  employers: [Text],
+  from: Date,
+  shortest: Shortest = default_shortest,
+) -> Plan fails OutsidePeriod {
+  require employers.size == shifts.size
+
+  @refuse_outside(shifts)
+  is_copy = copies.find(shifts, employers)
+  var repeated = List<Shift>(), queue = List<Shift>()
+  for at, shift in shifts {
+    if is_copy[at] { repeated.push(shift) } else { queue.push(shift) }
+  }
+
+  begins = clock.midnight(from)
+  queue.sort_by(shift => (@round_of(shift, begins), shift.span.start))
+  Plan { copies: repeated, turns: take_turns(queue, @caps, begins, shortest) }
+}
+
+// Worked shifts go first, and then those that are furthest from school.
+fn Rulebook.round_of(self, shift: Shift, from: Minute) -> Int {
+  if shift.span.start < from { return -1 }
+  day = @days[(shift.span.start - @period.start) / clock.minutes_per_day]
+  [day.is_school_day, day.is_school_night].count(is_school => is_school)
 }
 
 // Returns how much more work each of `days` could hold, beside the shifts as they stand. Pass the

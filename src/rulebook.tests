@@ -102,6 +102,50 @@ test "a shift that runs past midnight stays in one piece" {
   expect trimmed("2010-10-01", ["15 20:00 25:00"]) == [shift(0, "15 20:00 24:30")]
 }
 
+// Plans for a 14-year-old, whose shifts are all for one employer.
+fn planned(from: Str, texts: [Str], shortest: Shortest = default_shortest) -> Plan {
+  employers: List<Text> = List.filled(texts.size, "Bakery")
+  rulebook_for(fourteen).plan(numbered(texts), employers, date("2027-01-{from}"), shortest)
+}
+
+test "turns go to worked shifts, and then by school days, by start and as listed" {
+  texts = [
+    "14 16:00 17:00", "12 16:00 18:00", "12 16:00 17:00", "15 16:00 17:00", "17 16:00 17:00",
+    "18 16:00 17:00", "16 16:00 17:00", "11 16:00 17:00",
+  ]
+  expect planned("12", texts).turns.map(turn => turn.shift.id) == [7, 6, 4, 3, 5, 1, 2, 0]
+}
+
+test "a full week loses its school nights and keeps its weekend" {
+  expect planned("04", ["04 16:00 19:00", "05 16:00 19:00", "09 09:00 17:00", "10 09:00 17:00"])
+      .schedule()
+    == [shift(0, "04 16:00 18:00"), shift(2, "09 09:00 17:00"), shift(3, "10 09:00 17:00")]
+}
+
+test "a shift that starts a minute before the date was worked, and one at midnight wasn't" {
+  worked_late = planned("12", ["11 23:59 25:00"])
+  expect worked_late.schedule() == [shift(0, "11 23:59 25:00")] and worked_late.has_violation()
+  ahead = planned("12", ["12 00:00 01:00"])
+  expect ahead.schedule().is_empty() and not ahead.has_violation()
+}
+
+test "a dropped shift's time is free for a later turn, which may be shorter if it's whole" {
+  expect planned("11", ["11 18:01 20:00", "11 18:30 18:31"]).schedule()
+    == [shift(1, "11 18:30 18:31")]
+  expect planned("11", ["11 18:01 20:00", "11 18:30 18:31"], Shortest { minutes: 59 }).schedule()
+    == [shift(0, "11 18:01 19:00")]
+}
+
+test "a copy keeps nothing, even what the shift that it repeats had to leave" {
+  found = planned("11", ["11 07:00 16:00", "11 07:00 16:00"])
+  expect found.schedule() == [shift(0, "11 07:00 08:00")]
+  expect found.copies == [shift(1, "11 07:00 16:00")]
+}
+
+test "a plan refuses a shift outside the rulebook's dates, even one that was worked" {
+  expect planned("11", ["11 16:00 17:00", "03 16:00 17:00"]) fails OutsidePeriod { id: 1 }
+}
+
 fn room_on(day: Int, born: Str, texts: [Str]) -> Room {
   rulebook_for(born).room(numbered(texts))[day - 4]
 }

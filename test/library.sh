@@ -13,6 +13,7 @@ diff - printed <<'END'
 shift 2, 18:00-19:00: over_daily(3:00)
 keep 15:00-17:00 of shift 1
 keep 17:00-18:00 of shift 2
+plan on 15:00-17:00 of shift 1
 the first shift alone leaves 60 minutes
 END
 
