@@ -4,7 +4,8 @@ import ./calendar { Calendar, ClassHours, Dates, Weekday }
 import ./clock { ClockTime, Hours, Span }
 import ./law { Band, Law }
 import ./limits { Teen }
-import ./model { Ages, Day, World, day_count, first_covered, last_covered }
+import ./model { Ages, CalendarDay, Day, Verdict, World, day_count, first_covered, last_covered }
+import ./plan { Shortest }
 import ./rulebook { Rulebook }
 import ./timeline { Shift }
 
@@ -97,6 +98,29 @@ fn compare_room(world: World, day: Day) {
   expect rulebook(world, day, day).room(shifts(world)) == [room]
 }
 
+// Jobs take turns between two employers, so one that's listed again may or may not be a copy.
+fn compare_plan(world: World, from: Int, shortest: Shortest) {
+  employers = List.filled_by(world.jobs.size, id => id % 2)
+  expected = world.plan(employers, from, shortest.minutes)
+  for rules in widest_and_narrowest(world) {
+    found = rules.plan(shifts(world), employers.map(n => "{n}"), world.date(from), shortest)
+    verdicts = found.turns.map(turn => Verdict {
+      id: turn.shift.id,
+      is_worked: turn.is_worked,
+      keep: turn.keep.map(span => minutes_of(world, span)) else [],
+      why: turn.why,
+    })
+
+    expect verdicts.sorted_by(verdict => verdict.id) == expected
+    expect found.copies == shifts(world).filter(shift => not expected.any(it => it.id == shift.id))
+
+    // Accepting the plan leaves the worked shifts' marks, and no others.
+    worked = found.turns.filter(turn => turn.is_worked).map(turn => turn.shift)
+    expect rules.check(found.schedule()) == rules.check(worked)
+    expect found.has_violation() == not rules.check(worked).is_empty()
+  }
+}
+
 test "the marks are the model's" (world: World) { compare_marks(world) }
 
 test "a trim keeps every minute that can be kept, from the earliest on" (world: World) {
@@ -122,4 +146,30 @@ test "they're also the model's if a band bans no time of day" (seed: u64, day: D
   compare_marks(world)
   compare_trim(world)
   compare_room(world, day)
+}
+
+test "a plan is the model's" (world: World, from: CalendarDay, shortest: Shortest) {
+  compare_plan(world, from, shortest)
+}
+
+test "a plan is the model's in a busy world, with some jobs listed again" (
+  seed: u64,
+  from: Day,
+  shortest: Shortest,
+  repeats: [u8; 3],
+) {
+  var world = busy_world(seed)
+  for which in repeats {
+    if world.jobs.get(Int(which) % 25) is some(job) { world.jobs.push(job) }
+  }
+
+  compare_plan(world, from, plan.default_shortest)
+  compare_plan(world, first_covered, shortest)
+}
+
+// Only here can a stretch run all night, and be held to two days' or two weeks' limits at once.
+test "a plan is the model's if no time of day is banned" (seed: u64, from: Day) {
+  var world = busy_world(seed)
+  for edit ages in world.bands { ages = Ages { ..ages, earliest: 0, curfew: [1440, 1440] } }
+  compare_plan(world, from, Shortest { minutes: 1 })
 }

@@ -208,3 +208,102 @@ pub fn World.room(self, day: Int) -> (Int, List<Int>) {
 
   (added, open)
 }
+
+// What a plan should say of a job that isn't a copy, and the minutes that it should keep.
+pub data Verdict { id: Int, is_worked: Bool, keep: List<Int>, why: List<Rule> }
+
+fn Job.minutes(self) -> List<Int> { List.filled_by(@end - @start, i => @day * 1440 + @start + i) }
+
+// Returns each rule once, kind by kind, from rules that are in order of time.
+fn as_reasons(rules: [Rule]) -> List<Rule> {
+  var distinct = List<Rule>()
+  for rule in rules { distinct.push_unique(rule) }
+  distinct.filter(rule => rule is :overlap)
+    + distinct.filter(rule => rule is :too_young)
+    + distinct.filter(rule => rule is :too_early(_))
+    + distinct.filter(rule => rule is :in_class)
+    + distinct.filter(rule => rule is :after_curfew(_))
+    + distinct.filter(rule => rule is :over_daily(_))
+    + distinct.filter(rule => rule is :over_weekly(_))
+}
+
+fn totals_before(busy: [Bool], end: Int) -> List<Int> {
+  var totals = List.filled(day_count, 0)
+  for minute in 0..end {
+    if busy[minute] { totals[minute / 1440] += 1 }
+  }
+
+  totals
+}
+
+// A free minute comes on top of all the work so far. A shared one has the marks that it already
+// had.
+fn broken_in_turn(days: [Today], busy: [Bool], minutes: [Int]) -> List<Rule> {
+  var totals = totals_before(busy, busy.size), earlier = totals_before(busy, minutes[0])
+  var rules = List<Rule>()
+  for minute in minutes {
+    day = minute / 1440
+    if busy[minute] {
+      rules.append(days[day].broken(minute, earlier) + [:overlap])
+      earlier[day] += 1
+    } else {
+      rules.append(days[day].broken(minute, totals))
+      totals[day] += 1
+    }
+  }
+
+  as_reasons(rules)
+}
+
+// Tries every first minute, and goes on from it for as long as the next one fits.
+fn longest_run(days: [Today], busy: [Bool], minutes: [Int]) -> List<Int> {
+  so_far = totals_before(busy, busy.size)
+  var best = List<Int>()
+  for first in 0..minutes.size {
+    if minutes.size - first <= best.size { break }
+    var totals = copy so_far, run = List<Int>()
+    for minute in minutes[first..] {
+      if busy[minute] or not days[minute / 1440].broken(minute, totals).is_empty() { break }
+      totals[minute / 1440] += 1
+      run.push(minute)
+    }
+
+    if run.size > best.size { best = run }
+  }
+
+  best
+}
+
+// Returns a verdict on each job but the copies, as they're listed.
+pub fn World.plan(self, employers: [Int], from: Int, shortest: Int) -> List<Verdict> {
+  ids = List
+    .filled_by(@jobs.size, id => id)
+    .filter(id => not List.filled_by(id, earlier => earlier).any(earlier => {
+      @jobs[earlier] == @jobs[id] and employers[earlier] == employers[id]
+    }))
+
+  var busy = List.filled(day_count * 1440, false), verdicts = List<Verdict>()
+  worked = ids.filter(id => @jobs[id].day < from)
+  marks = World { ..self, jobs: worked.map(id => @jobs[id]) }.marks()
+  for place, id in worked {
+    why = as_reasons(marks.filter(mark => mark.1 == place).map(mark => mark.2))
+    verdicts.push(Verdict { id, is_worked: true, keep: @jobs[id].minutes(), why })
+    for minute in @jobs[id].minutes() { busy[minute] = true }
+  }
+
+  days = List.filled_by(day_count, day => @today(day))
+  in_turn = ids.filter(id => not worked.has(id)).sorted_by(id => {
+    job = @jobs[id]
+    (pick(@has_school(job.day)) + pick(@has_school(job.day + 1)), job.day, job.start, id)
+  })
+
+  for id in in_turn {
+    whole = @jobs[id].minutes()
+    run = longest_run(days, busy, whole)
+    keep: List<Int> = if run == whole or run.size >= shortest { run } else { [] }
+    verdicts.push(Verdict { id, is_worked: false, keep, why: broken_in_turn(days, busy, whole) })
+    for minute in keep { busy[minute] = true }
+  }
+
+  verdicts.sorted_by(verdict => verdict.id)
+}
