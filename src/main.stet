@@ -4,6 +4,7 @@ import io
 import system
 import time { Date }
 import ./calendar { Dates }
+import ./plan { Plan, Shortest }
 import ./report
 import ./roster { BadInput, Roster }
 import ./timesheet { Timesheet, have_gained, rows_in }
@@ -15,10 +16,11 @@ data Options {
 }
 
 type Command =
-  | limits(setup: cli.File, Period)               // show the limits that govern each date
-  | check(setup: cli.File, shifts: Files)         // mark the parts of shifts that break a limit
-  | trim(setup: cli.File, shifts: Files, Trim)    // suggest shorter shifts that break none
-  | room(setup: cli.File, shifts: Files, Period)  // show how much more work each day could hold
+  | limits(setup: cli.File, Period)                 // show the limits that govern each date
+  | check(setup: cli.File, shifts: Files)           // mark the parts of shifts that break a limit
+  | trim(setup: cli.File, shifts: Files, Trim)      // suggest shorter shifts that break none
+  | plan(setup: cli.File, shifts: Files, Planning)  // plan the days ahead, school first
+  | room(setup: cli.File, shifts: Files, Period)    // show how much more work each day could hold
 
 type Files = List<cli.File> where it.size > 0
 
@@ -31,8 +33,15 @@ data Trim {
   csv: Bool,  // print the whole schedule, with every trim accepted
 }
 
+data Planning {
+  from: Date,                                  // the first date whose shifts can still change
+  shortest: Shortest = plan.default_shortest,  // the least that a shift may be cut to
+  csv: Bool,                                   // print the whole schedule, with the plan accepted
+}
+
 Options is cli.Cli { teen as "--teen NAME", command as "COMMAND" }
 Period is cli.Cli { from as "--from DATE", to as "--to DATE" }
+Planning is cli.Cli { from as "--from DATE", shortest as "--shortest H:MM" }
 
 fn Period.dates(self) -> Dates { Dates { first: @from, last: @to } }
 
@@ -85,6 +94,22 @@ fn chosen(staff: Roster, name: Text?) -> List<Size> fails BadInput {
 
 data Answer { output: Text, exit_code: u8 = 0 }
 
+fn answer_plan(staff: Roster, members: [Size], sheets: [Timesheet], planning: Planning) -> Answer
+    fails BadInput {
+  var plans = Map<Size, Plan>()
+  for member in members {
+    plans[member] = sheets[member].plan(staff, member, planning.from, planning.shortest)
+  }
+
+  output = if planning.csv {
+    timesheet.schedule_csv(staff, members, sheets, member => plans[member].schedule())
+  } else {
+    report.plans_table(staff, sheets, plans) else "Nothing to change.\n"
+  }
+
+  Answer { output, exit_code: if plans.any((_, found) => found.has_violation()) { 1 } else { 0 } }
+}
+
 fn run(options: Options) -> Answer fails BadInput {
   match options.command {
     :limits(setup, period) => {
@@ -105,10 +130,22 @@ fn run(options: Options) -> Answer fails BadInput {
       members = chosen(staff, options.teen)
       sheets = read_sheets(staff, files)
       if trim.csv {
-        return Answer { output: timesheet.trimmed_csv(staff, members, sheets) }
+        return Answer {
+          output: timesheet.schedule_csv(
+            staff,
+            members,
+            sheets,
+            member => sheets[member].trim(staff, member),
+          ),
+        }
       }
 
       Answer { output: report.trims_table(staff, members, sheets) else "Nothing to trim.\n" }
+    }
+    :plan(setup, files, planning) => {
+      staff = read_roster(setup)
+      members = chosen(staff, options.teen)
+      answer_plan(staff, members, read_sheets(staff, files), planning)
     }
     :room(setup, files, period) => {
       staff = read_roster(setup)

@@ -10,6 +10,19 @@ pub data Shortest { minutes: Int } where 1 <= minutes <= minutes_per_day
 
 pub const default_shortest = Shortest { minutes: 60 }
 
+pub Shortest is Shown {
+  fn text(self) -> Text { clock.format_hours(@minutes) }
+}
+
+pub Shortest is FromText {
+  misfit = "must be hours and minutes from 0:01 to 24:00"
+
+  fn read(text: Str) -> Shortest? {
+    Hours { minutes } = try Hours.read(text)
+    if 1 <= minutes <= minutes_per_day { Shortest { minutes } } else { none }
+  }
+}
+
 // `keep` is none if the shift is dropped. `why` has the rules that the whole shift breaks, so it's
 // empty unless the shift is changed, or was worked in spite of them.
 pub data Turn { shift: Shift, is_worked: Bool, keep: Span?, why: List<Rule> }

@@ -5,10 +5,15 @@ import ./calendar { Dates }
 import ./caps { Rule }
 import ./clock { Span }
 import ./limits { DayLimits }
+import ./plan { Plan, Turn }
 import ./roster { Roster }
+import ./timeline { Shift }
 import ./timesheet { Timesheet }
 
 const weekday_names: [Str; 7] = ["Mon", "Tue", "Wed", "Thu", "Fri", "Sat", "Sun"]
+
+const copy_advice = "listed twice: delete this copy"
+const drop_advice = "drop the shift"
 
 fn show_date(date: Date) -> Text { "{weekday_names[date.weekday() - 1]} {date}" }
 
@@ -83,6 +88,14 @@ pub fn violations_table(staff: Roster, members: [Size], sheets: [Timesheet]) -> 
   if rows.size > 1 { unicode.format_table(rows, []) } else { none }
 }
 
+fn table_of_cuts(rows: [List<Text>]) -> Text? {
+  if rows.size > 1 {
+    unicode.format_table(rows, [:left, :left, :left, :left, :right])
+  } else {
+    none
+  }
+}
+
 // Returns none if nothing has to be trimmed.
 pub fn trims_table(staff: Roster, members: [Size], sheets: [Timesheet]) -> Text? {
   var rows: List<List<Text>> = [["Teen", "Employer", "Date", "Shift", "Cut", "Suggested"]]
@@ -91,17 +104,52 @@ pub fn trims_table(staff: Roster, members: [Size], sheets: [Timesheet]) -> Text?
     for suggestion in sheet.suggestions(sheet.trim(staff, member)) {
       var row = shift_columns(staff.members[member].name, sheet, suggestion.id)
       row.push(clock.format_hours(suggestion.minutes_cut))
-      advice = if suggestion.is_copy { "listed twice: delete this copy" } else { "drop the shift" }
+      advice = if suggestion.is_copy { copy_advice } else { drop_advice }
       row.push(show_spans(suggestion.keep, sheet.date_of(suggestion.id), if_none: advice))
       rows.push(row)
     }
   }
 
-  if rows.size > 1 {
-    unicode.format_table(rows, [:left, :left, :left, :left, :right])
+  table_of_cuts(rows)
+}
+
+// Returns the columns Cut, Suggested and Why.
+fn turn_columns(turn: Turn, date: Date) -> List<Text> {
+  cut = turn.shift.span.minutes() - (turn.keep?.minutes() else 0)
+  suggested: Text = if turn.is_worked {
+    "already worked"
+  } else if turn.keep is some(stretch) {
+    show_span(stretch, date)
   } else {
-    none
+    drop_advice
   }
+
+  [clock.format_hours(cut), suggested, turn.why.map(reason).join("; ")]
+}
+
+// `plans` has the plan of each member to report on. Returns none if there's nothing to list.
+pub fn plans_table(staff: Roster, sheets: [Timesheet], plans: Map<Size, Plan>) -> Text? {
+  var rows: List<List<Text>> = [["Teen", "Employer", "Date", "Shift", "Cut", "Suggested", "Why"]]
+  for member, found in plans {
+    sheet = sheets[member]
+    var listed = List<(Shift, List<Text>)>()
+    for shift in found.copies {
+      listed.push((shift, [clock.format_hours(shift.span.minutes()), copy_advice, "-"]))
+    }
+
+    for turn in found.turns {
+      if not turn.why.is_empty() {
+        listed.push((turn.shift, turn_columns(turn, sheet.date_of(turn.shift.id))))
+      }
+    }
+
+    listed.sort_by(((shift, _)) => (shift.span.start, shift.id))
+    for (shift, columns) in take listed {
+      rows.push(shift_columns(staff.members[member].name, sheet, shift.id) + columns)
+    }
+  }
+
+  table_of_cuts(rows)
 }
 
 pub fn room_table(staff: Roster, members: [Size], sheets: [Timesheet], dates: Dates) -> Text {

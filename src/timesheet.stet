@@ -6,6 +6,7 @@ import time { Date }
 import ./calendar { Dates }
 import ./clock { ClockTime, Span, minutes_per_day }
 import ./copies
+import ./plan { Plan, Shortest }
 import ./roster { BadInput, Member, Roster }
 import ./rulebook { Violation }
 import ./timeline { Shift }
@@ -99,6 +100,17 @@ pub fn Timesheet.trim(self, staff: Roster, member: Size) -> List<Shift> fails Ba
   rules = staff.rulebook(member, dates)
   prove every shift in @shifts { rules.period.contains(shift.span) }  // So it never panics below.
   rules.trim(@shifts) catch _ { panic("the rulebook is for these shifts' dates") }
+}
+
+pub fn Timesheet.plan(self, staff: Roster, member: Size, from: Date, shortest: Shortest) -> Plan
+    fails BadInput {
+  require member < staff.members.size
+
+  dates = @dates() else return Plan { copies: [], turns: [] }
+  rules = staff.rulebook(member, dates)
+  rules.plan(@shifts, @employers, from, shortest) catch _ {
+    panic("the rulebook is for these shifts' dates")
+  }
 }
 
 // What to keep of a shift that can't stay as it is. If that's nothing, the shift is dropped, unless
@@ -271,14 +283,19 @@ fn add_row(edit sheets: List<Timesheet>, staff: Roster, row: Row) fails BadInput
   sheet.employers.push(row.employer)
 }
 
-// Writes the schedule with every trim accepted, in the form that `add_csv` reads.
-pub fn trimmed_csv(staff: Roster, members: [Size], sheets: [Timesheet]) -> Text fails BadInput {
+// Writes what each member keeps of their shifts, in the form that `add_csv` reads.
+pub fn schedule_csv(
+  staff: Roster,
+  members: [Size],
+  sheets: [Timesheet],
+  kept_by: fn(Size) -> List<Shift> fails BadInput,
+) -> Text fails BadInput {
   var out = csv.Writer.for_people(',', line_ending: :lf)
   out.write_header<Row>()
   for member in members {
     teen = staff.members[member].name
     sheet = sheets[member]
-    for part in sheet.trim(staff, member) {
+    for part in kept_by(member) {
       date = clock.date_of(part.span.start)
       start = clock.time_on(date, part.span.start)
       end = clock.time_on(date, part.span.end)
