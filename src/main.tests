@@ -178,7 +178,14 @@ fn expect_refused(wrong_setup: Str, message: Str) {
     write_file("setup.json", wrong_setup)
     write_file("a.csv", "{header}Maya,Bakery,2027-01-11,13:00,21:00\n")
     monday = "--from 2027-01-11 --to 2027-01-11"
-    commands = ["limits {monday}", "check", "trim", "trim --csv", "room {monday}"]
+    commands = [
+      "limits {monday}",
+      "check",
+      "trim",
+      "trim --csv",
+      "plan --from 2027-01-11",
+      "room {monday}",
+    ]
     for command in commands {
       files = if command.starts_with("limits") { "setup.json" } else { "setup.json a.csv" }
       for teen in ["", "--teen Maya", "--teen Omar"] {
@@ -384,6 +391,47 @@ test "trim names just the copies, and advises on the rest as if they weren't the
   })
 }
 
+test "plan names the same copies as trim, whatever their date, and counts them for nothing" (
+  listings: List<Listing>,
+  from: DayOfJanuary,
+) with scenarios {
+  var seen = Set<(Bool, Bool, Int)>()
+  originals = listings.filter(it => seen.add((it.is_maya, it.is_cafe, it.times)))
+
+  with_example(() => {
+    advice = "listed twice: delete this copy"
+    copies = trim_rows(listings, []).filter(row => row[5] == advice)
+    write_file("b.csv", header + originals.map(listing => listing.row()).join(""))
+    command = "plan setup.json --from 2027-01-{from.zero_pad(2)}"
+    with_copies = run_command("{command} a.csv")
+    without = run_command("{command} b.csv")
+    rows = table_rows(with_copies.stdout)
+    expect rows.filter(row => row[5] == advice) == copies.map(row => row + ["-"])
+    expect rows.filter(row => row[5] != advice) == table_rows(without.stdout)
+    expect with_copies.exit_code == without.exit_code
+    expect run_command("{command} a.csv --csv") == run_command("{command} b.csv --csv")
+  })
+}
+
+test "plan refuses the shifts and the names that trim does" with scenarios {
+  (shifts, teen) = each(
+    (bakery.replace("Omar", "Omer"), "Maya"),
+    (bakery.replace("2027-01-15", "2026-01-15"), "Omar"),
+    (bakery.replace("2027-01-15", "2027-09-15"), "Omar"),
+    (bakery.replace("11:00", "06:30"), "Omar"),
+    ("{bakery}", "Zed"),
+  )
+  with_example(() => {
+    write_file("odd.csv", shifts)
+    refused = run_command("trim setup.json odd.csv --teen {teen}")
+    expect refused.exit_code == 2
+    for form in ["", "--csv"] {
+      expect run_command("plan setup.json odd.csv --teen {teen} --from 2027-01-11 {form}")
+        == refused
+    }
+  })
+}
+
 test "room counts the week's shifts, even those outside the dates asked for" with scenarios {
   with_example(() => {
     dates = "--from 2027-01-11 --to 2027-01-12"
@@ -416,7 +464,12 @@ test "a damaged file is answered or refused, with no crash" (
   with_example(() => {
     (name, text) = if is_setup { ("setup.json", setup) } else { ("cinema.csv", cinema) }
     write_file(name, damaged(text, position, new_byte))
-    for command in ["check", "trim", "room --from 2027-01-11 --to 2027-01-17"] {
+    for command in [
+      "check",
+      "trim",
+      "plan --from 2027-01-13",
+      "room --from 2027-01-11 --to 2027-01-17",
+    ] {
       expect run_command("{command} setup.json cinema.csv").exit_code <= 2
     }
   })
@@ -499,6 +552,34 @@ test "typing in trim's suggestions as they're shown leaves no violation" (seed: 
 
     write_file("typed.csv", text)
     expect run_command("check setup.json typed.csv") == CommandResult { stdout: "No violations.\n" }
+  })
+}
+
+test "plan prints the model's plan, in its table and in its file" (
+  seed: u64,
+  from: Day,
+  shortest: u8,
+) with scenarios {
+  world = busy_world(seed)
+  least = Int(shortest) + 1
+  verdicts = world.plan(List.filled_by(world.jobs.size, id => id), from, least)
+  exit_code: u8 = if verdicts.any(it => it.is_worked and not it.why.is_empty()) { 1 } else { 0 }
+  listed = verdicts
+    .filter(it => not it.why.is_empty())
+    .sorted_by(it => (world.jobs[it.id].day, world.jobs[it.id].start))
+  kept = verdicts.filter(it => not it.keep.is_empty()).sorted_by(it => it.keep[0])
+
+  with_world(world, () => {
+    command = "plan {world_files} --from {world.date(from)} --shortest {clock.format_hours(least)}"
+    as_table = run_command(command)
+    expect as_table.exit_code == exit_code
+    expect table_rows(as_table.stdout) == listed.map(it => model_files.plan_cells(world, it))
+
+    as_file = run_command("{command} --csv")
+    expect as_file.exit_code == exit_code
+    written = csv.rows(as_file.stdout, ',')[1..]
+      .map(row => (job_of(row), minutes_on(day_in(world, row[2]), "{row[3]}-{row[4]}")))
+    expect written == kept.map(it => (it.id, it.keep))
   })
 }
 

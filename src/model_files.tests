@@ -3,7 +3,7 @@
 import time { Date }
 import ./calendar { Weekday }
 import ./caps { Rule }
-import ./model { Ages, Days, World, first_covered, last_covered }
+import ./model { Ages, Days, Verdict, World, first_covered, last_covered }
 
 fn hours(minutes: Int) -> Text { "{minutes / 60}:{(minutes % 60).zero_pad(2)}" }
 
@@ -156,4 +156,27 @@ pub fn limit_cells(world: World, day: Int) -> List<Text> {
   }
 
   ["{age}", school, hours(today.daily), hours(weekly), times]
+}
+
+fn span_cell(start: Int, end: Int) -> Text { "{clock_time(start)}-{clock_time(end)}" }
+
+// The row that `plan` should show for a job that it lists.
+pub fn plan_cells(world: World, verdict: Verdict) -> List<Text> {
+  job = world.jobs[verdict.id]
+  weekday = ["Mon", "Tue", "Wed", "Thu", "Fri", "Sat", "Sun"][job.day % 7]
+  var suggested = "drop the shift"
+  if verdict.keep.first() is some(first) {
+    suggested = span_cell(first - job.day * 1440, first - job.day * 1440 + verdict.keep.size)
+  }
+
+  if verdict.is_worked { suggested = "already worked" }
+  [
+    "Zoë",
+    "{verdict.id}",
+    "{weekday} {world.date(job.day)}",
+    span_cell(job.start, job.end),
+    hours(job.end - job.start - verdict.keep.size),
+    suggested,
+    verdict.why.map(wording).join("; "),
+  ]
 }

@@ -36,6 +36,19 @@ code=0
 "$PROGRAM" check setup.json trimmed.csv > out
 [ "$(cat out)" = "No violations." ]
 
+# Once the plan is accepted, a second one has only the worked shifts to list.
+code=0
+"$PROGRAM" plan setup.json shifts.csv --from 2027-01-13 --csv > planned.csv || code=$?
+[ "$code" = 1 ]
+"$PROGRAM" plan setup.json shifts.csv --from 2027-01-13 | grep -c 'already worked' > worked
+"$PROGRAM" plan setup.json planned.csv --from 2027-01-13 | tail -n +2 | wc -l > out
+[ "$(cat out)" -eq "$(cat worked)" ]
+
+"$PROGRAM" plan setup.json shifts.csv --from 2026-01-01 --csv > planned.csv
+[ "$(wc -l < planned.csv)" -gt $((teens * 100)) ]
+"$PROGRAM" check setup.json planned.csv > out
+[ "$(cat out)" = "No violations." ]
+
 "$PROGRAM" limits setup.json --from 2026-08-09 --to 2027-08-08 > out
 [ "$(wc -l < out)" -eq $((teens * 365 + 1)) ]
 "$PROGRAM" room setup.json trimmed.csv --from 2026-08-09 --to 2027-08-08 > out
