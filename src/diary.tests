@@ -1,9 +1,13 @@
 fn span(start: clock.Minute, end: clock.Minute) -> Span { Span { start, end } }
 
+fn shift(start: clock.Minute, end: clock.Minute) -> Shift {
+  Shift { id: 0, span: span(start, end) }
+}
+
 test "work is counted once, on each side of midnight" {
   var diary = Diary()
-  diary.add(span(1400, 1500))
-  diary.add(span(1380, 1450))
+  diary.add(shift(1400, 1500))
+  diary.add(shift(1380, 1450))
   expect diary.minutes_in(span(0, 1440)) == 60
   expect diary.minutes_in(span(1440, 2880)) == 60
   expect diary.minutes_in(span(1430, 1600)) == 70
@@ -11,8 +15,8 @@ test "work is counted once, on each side of midnight" {
 
 test "midnight doesn't split a gap" {
   var diary = Diary()
-  diary.add(span(1500, 1510))
-  diary.add(span(1300, 1400))
+  diary.add(shift(1500, 1510))
+  diary.add(shift(1300, 1400))
   expect diary.gaps_in(span(1350, 1600)) == [span(1400, 1500), span(1510, 1600)]
 }
 
@@ -25,9 +29,9 @@ test "a diary has the same minutes and gaps as a timeline" (
   start: Start,
   length: Length,
 ) {
-  shifts = added.map(((from, minutes)) => Shift { id: 0, span: span(from, from + minutes) })
+  shifts = added.map(((from, minutes)) => shift(from, from + minutes))
   var diary = Diary()
-  for shift in shifts { diary.add(shift.span) }
+  for each_shift in shifts { diary.add(each_shift) }
 
   work = timeline.merge(shifts).timeline
   window = span(start, start + length)

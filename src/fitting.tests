@@ -1,11 +1,12 @@
 import ./clock { Hours }
 import ./samples { at }
+import ./timeline
 
 fn span(start: Minute, end: Minute) -> Span { Span { start, end } }
 
 fn diary_of(spans: [Span]) -> Diary {
   var work = Diary()
-  for each_span in spans { work.add(each_span) }
+  for each_span in spans { work.add(timeline.Shift { id: 0, span: each_span }) }
   work
 }
 

@@ -48,7 +48,7 @@ pub fn take_turns(queue: [Shift], limits: [Cap], from: Minute, shortest: Shortes
   var work = Diary(), turns = List<Turn>()
   for shift in queue {
     turn = take_turn(shift, work, caps_touching(by_start, shift.span), from, shortest)
-    if turn.keep is some(span) { work.add(span) }
+    if turn.keep is some(span) { work.add(Shift { id: shift.id, span }) }
     turns.push(turn)
   }
 

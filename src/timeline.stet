@@ -22,6 +22,10 @@ pub spec fn is_busy(shifts: [Shift], minute: Int) -> Bool {
   any shift in shifts { shift.span.has(minute) }
 }
 
+pub spec fn is_free(shifts: [Shift], span: Span) -> Bool {
+  every minute in span.start..span.end { not is_busy(shifts, minute) }
+}
+
 // Like `worked`, but a minute that several shifts share counts once.
 pub spec fn time_at_work(shifts: [Shift], from: Int, to: Int) -> Int {
   claim 0 <= result <= max(0, to - from)
@@ -81,6 +85,31 @@ pub proof fn counted_once(parts: [Shift], shifts: [Shift], from: Int, to: Int) {
   decreases to - from
 
   if from < to { counted_once(parts, shifts, from, to - 1) }
+}
+
+pub proof fn time_adds_up(shifts: [Shift], from: Int, middle: Int, to: Int) {
+  require from <= middle <= to
+  claim time_at_work(shifts, from, to)
+    == time_at_work(shifts, from, middle) + time_at_work(shifts, middle, to)
+  decreases to - middle
+
+  if middle < to { time_adds_up(shifts, from, middle, to - 1) }
+}
+
+pub proof fn same_minutes_same_time(shifts: [Shift], others: [Shift], from: Int, to: Int) {
+  require every minute in from..to { is_busy(shifts, minute) == is_busy(others, minute) }
+  claim time_at_work(shifts, from, to) == time_at_work(others, from, to)
+  decreases to - from
+
+  if from < to { same_minutes_same_time(shifts, others, from, to - 1) }
+}
+
+pub proof fn no_time_means_free(shifts: [Shift], from: Int, to: Int) {
+  claim (time_at_work(shifts, from, to) == 0)
+    == every minute in from..to { not is_busy(shifts, minute) }
+  decreases to - from
+
+  if from < to { no_time_means_free(shifts, from, to - 1) }
 }
 
 pub type Timeline { pub readonly parts: List<Shift> }
@@ -208,6 +237,9 @@ pub fn Timeline.excess(self, window: Span, allowance: Size) -> Span? {
 
 // Adds work at a time that's free.
 pub fn Timeline.insert(edit self, part: Shift) {
+  proved require every other in @parts { not other.span.overlaps(part.span) }
+  claim is_permutation(@parts, old @parts + [part])
+
   @parts.insert(@parts.partition_point(other => other.span.end <= part.span.start), part)
 }
 
@@ -278,8 +310,30 @@ pub fn Timeline.gaps_in(self, window: Span) -> Timeline {
     is_busy(result.parts, minute) == (window.has(minute) and not is_busy(@parts, minute))
   }
 
+  // Only work or the window's end can end a gap.
+  claim every gap in result.parts { gap.span.end == window.end or is_busy(@parts, gap.span.end) }
+
+  parts = @touching(window)
   var gaps = List<Shift>(), free_from = window.start
-  for part in @touching(window) {
+  for at, part in parts {
+    invariant free_from == if at == 0 { window.start } else { parts[at - 1].span.end }
+    invariant are_in_order(gaps)
+    invariant every gap in gaps {
+      window.contains(gap.span)
+        and gap.span.end < window.end
+        and gap.span.end <= free_from
+        and is_busy(parts, gap.span.end)
+    }
+
+    invariant every gap in gaps {
+      every other in parts { not other.span.overlaps(gap.span) }
+    }
+
+    invariant every minute: Int {
+      is_busy(gaps, minute)
+        == (window.has(minute) and minute < free_from and not is_busy(parts, minute))
+    }
+
     if span_between(free_from, part.span.start) is some(span) { gaps.push(Shift { id: 0, span }) }
     free_from = part.span.end
   }
