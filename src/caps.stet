@@ -209,6 +209,7 @@ pub fn caps_for(days: [DayLimits]) -> List<Cap> {
 
   claim every day in days { stand_for(result, day) }
   claim are_nested(result)
+  claim every cap in result { cap.window.minutes() <= 7 * minutes_per_day }
   claim every shifts: List<Shift> {
     is_within_all(shifts, result) == every day in days { keeps_to(shifts, day) }
   }

@@ -11,7 +11,7 @@ import ./clock { Minute, Span }
 import ./copies
 import ./law { Law }
 import ./limits { DayLimits, NotCovered, Teen }
-import ./plan { Plan, Shortest, default_shortest, take_turns }
+import ./plan { Plan, Shortest, Turn, are_right, default_shortest, take_turns }
 import ./room { Room, filling_is_safe, fits, is_room_on, is_safe, room_in }
 import ./timeline { Shift, Timeline, are_apart, is_at_work, is_double_booked, is_part_of }
 import ./timeline { is_busy, time_at_work, total_minutes, worked }
@@ -21,6 +21,7 @@ pub type Rulebook { pub readonly period: Span, pub readonly days: List<DayLimits
     is_within_all(shifts, @caps) == every day in @days { keeps_to(shifts, day) }
   }
   claim are_nested(@caps) and every day in @days { stand_for(@caps, day) }
+  claim every cap in @caps { cap.window.minutes() <= 7 * clock.minutes_per_day }
 
   // `days` has each date of the period, in order.
   claim @period.minutes() == @days.size * clock.minutes_per_day
@@ -235,6 +236,24 @@ pub fn Rulebook.trim(self, shifts: [Shift]) -> List<Shift> fails OutsidePeriod {
   work.parts
 }
 
+// How many of the date on which a shift starts and the next are school days, or -1 if it was
+// worked.
+pub spec fn Rulebook.school_days_at(self, shift: Shift, from: Date) -> Int {
+  if shift.span.start < clock.midnight(from) { return -1 }
+  day = @days.first_where(day => clock.whole_day(day.date).has(shift.span.start)) else return 0
+  (if day.is_school_day { 1 } else { 0 }) + if day.is_school_night { 1 } else { 0 }
+}
+
+pub spec fn Rulebook.is_in_turn(self, queue: [Shift], listed: [Shift], from: Date) -> Bool {
+  is_permutation(queue, listed) and every j, later in queue {
+    every earlier in queue[..j] {
+      first = (@school_days_at(earlier, from), earlier.span.start)
+      second = (@school_days_at(later, from), later.span.start)
+      first < second or (first == second and appears_before(listed, earlier, later))
+    }
+  }
+}
+
 // Plans the days from a date on, so that each shift stays whole, is cut to one stretch or is
 // dropped. Those that start before that date were worked, and stay whole. `employers` has each
 // shift's employer, in the same order, by which a copy is told from a shift.
@@ -245,23 +264,51 @@ pub fn Rulebook.plan(
   from: Date,
   shortest: Shortest = default_shortest,
 ) -> Plan fails OutsidePeriod {
+  spec is_repeat = copies.find(shifts, employers)
+  spec originals = range_list(0, shifts.size).filter(at => not is_repeat[at]).map(at => shifts[at])
+
   require employers.size == shifts.size
+  claim succeeds == every shift in shifts { @period.contains(shift.span) }
+  claim if succeeds {
+    are_right(result.turns, @caps, clock.midnight(from), shortest)
+  }
+
+  claim if succeeds {
+    result.copies == range_list(0, shifts.size).filter(at => is_repeat[at]).map(at => shifts[at])
+  }
+
+  // Every other shift has one turn. Those that tie go in the order that they're listed.
+  claim if succeeds {
+    @is_in_turn(result.turns.map(turn => turn.shift), originals, from)
+  }
 
   @refuse_outside(shifts)
   is_copy = copies.find(shifts, employers)
-  var repeated = List<Shift>(), queue = List<Shift>()
+  var repeated = List<Shift>(), rest = List<Shift>()
   for at, shift in shifts {
-    if is_copy[at] { repeated.push(shift) } else { queue.push(shift) }
+    invariant repeated == range_list(0, at).filter(i => is_copy[i]).map(i => shifts[i])
+    invariant rest == range_list(0, at).filter(i => not is_copy[i]).map(i => shifts[i])
+
+    if is_copy[at] { repeated.push(shift) } else { rest.push(shift) }
   }
 
-  begins = clock.midnight(from)
-  queue.sort_by(shift => (@round_of(shift, begins), shift.span.start))
-  Plan { copies: repeated, turns: take_turns(queue, @caps, begins, shortest) }
+  queue = @in_turn(rest, from)
+  Plan { copies: repeated, turns: take_turns(queue, @caps, clock.midnight(from), shortest) }
+}
+
+fn Rulebook.in_turn(self, shifts: [Shift], from: Date) -> List<Shift> {
+  proved require every shift in shifts { @period.contains(shift.span) }
+  claim @is_in_turn(result, shifts, from)
+
+  shifts.sorted_by(shift => (@round_of(shift, from), shift.span.start))
 }
 
 // Worked shifts go first, and then those that are furthest from school.
-fn Rulebook.round_of(self, shift: Shift, from: Minute) -> Int {
-  if shift.span.start < from { return -1 }
+fn Rulebook.round_of(self, shift: Shift, from: Date) -> Int {
+  proved require @period.contains(shift.span)
+  claim result == @school_days_at(shift, from)
+
+  if shift.span.start < clock.midnight(from) { return -1 }
   day = @days[(shift.span.start - @period.start) / clock.minutes_per_day]
   [day.is_school_day, day.is_school_night].count(is_school => is_school)
 }

@@ -105,9 +105,17 @@ pub fn Timesheet.trim(self, staff: Roster, member: Size) -> List<Shift> fails Ba
 pub fn Timesheet.plan(self, staff: Roster, member: Size, from: Date, shortest: Shortest) -> Plan
     fails BadInput {
   require member < staff.members.size
+  claim if @shifts.is_empty() {
+    succeeds and result.copies.is_empty() and result.turns.is_empty()
+  }
+
+  claim if succeeds and @dates() is some(dates) {
+    result == staff.rulebook(member, dates).plan(@shifts, @employers, from, shortest)
+  }
 
   dates = @dates() else return Plan { copies: [], turns: [] }
   rules = staff.rulebook(member, dates)
+  prove every shift in @shifts { rules.period.contains(shift.span) }  // So it never panics below.
   rules.plan(@shifts, @employers, from, shortest) catch _ {
     panic("the rulebook is for these shifts' dates")
   }
