@@ -1,6 +1,6 @@
 // The library's front door: the limits on one teenager over a run of dates, and what they say about
 // that teenager's shifts.
-part proofs/trims
+part proofs/plans, proofs/trims
 
 import time { Date }
 import ./calendar { Dates }
@@ -9,9 +9,10 @@ import ./caps {
 }
 import ./clock { Minute, Span }
 import ./copies
+import ./fitting
 import ./law { Law }
 import ./limits { DayLimits, NotCovered, Teen }
-import ./plan { Plan, Shortest, Turn, are_right, default_shortest, take_turns }
+import ./plan { Plan, Shortest, Turn, are_right, default_shortest, kept_in, take_turns }
 import ./room { Room, filling_is_safe, fits, is_room_on, is_safe, room_in }
 import ./timeline { Shift, Timeline, are_apart, is_at_work, is_double_booked, is_part_of }
 import ./timeline { is_busy, time_at_work, total_minutes, worked }
@@ -280,6 +281,10 @@ pub fn Rulebook.plan(
   // Every other shift has one turn. Those that tie go in the order that they're listed.
   claim if succeeds {
     @is_in_turn(result.turns.map(turn => turn.shift), originals, from)
+  }
+
+  claim if succeeds {
+    every turn in result.turns { shifts.has(turn.shift) }
   }
 
   @refuse_outside(shifts)
