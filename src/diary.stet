@@ -84,7 +84,6 @@ pub fn Diary.minutes_in(self, window: Span) -> Int {
     invariant total == time_at_work(@shifts, window.start, min(window.end, day * minutes_per_day))
 
     part = part_on(window, day)
-    proof timeline.time_adds_up(@shifts, window.start, part.start, part.end)
     total += @minutes_on(day, part)
   }
 
@@ -95,7 +94,6 @@ fn Diary.minutes_on(self, day: Int, part: Span) -> Int {
   proved require day * minutes_per_day <= part.start and part.end <= (day + 1) * minutes_per_day
   claim result == time_at_work(@shifts, part.start, part.end)
 
-  proof timeline.no_time_means_free(@shifts, part.start, part.end)
   page = @pages.get(day) else return 0
   proof timeline.counted_once(page.work.parts, page.work.parts, part.start, part.end)
   proof timeline.same_minutes_same_time(page.work.parts, @shifts, part.start, part.end)

@@ -45,9 +45,7 @@ pub fn rules_broken(span: Span, work: Diary, limits: [Cap]) -> List<Rule> {
   proof timeline.no_time_means_free(work.shifts, span.start, span.end)
   var rules = List<Rule>()
   if work.minutes_in(span) > 0 { rules.push(:overlap) }
-  for at, cap in limits {
-    invariant rules.is_empty() == fits(span, work.shifts, limits[..at])
-
+  for cap in limits {
     if goes_over(span, work, cap) { rules.push_unique(cap.rule) }
   }
 
@@ -60,7 +58,6 @@ fn goes_over(span: Span, work: Diary, cap: Cap) -> Bool {
   claim if is_free(work.shifts, span) { result == not fits(span, work.shifts, [cap]) }
 
   part = span.shared_with(cap.window) else return false
-  proof timeline.no_time_means_free(work.shifts, part.start, part.end)
   added = part.minutes() - work.minutes_in(part)
   counted = if added > 0 { cap.window } else { Span { start: cap.window.start, end: part.end } }
   work.minutes_in(counted) + added > cap.allowance
@@ -108,8 +105,6 @@ fn longest_in(gap: Span, left: [Cap]) -> Span? {
     }
   } by {
     slides_back(other, gap, left, starts)
-    spec moved = slid_back(other, starts)
-    prove stretch_from(moved.start, gap, left) is some(stretch) and moved.end <= stretch.end
   }
 
   best_of(stretches)

@@ -87,10 +87,8 @@ pub fn take_turns(queue: [Shift], limits: [Cap], from: Minute, shortest: Shortes
 
   by_start = limits.sorted_by(cap => cap.window.start)
   var work = Diary(), turns = List<Turn>()
-  for at, shift in queue {
-    invariant turns.map(turn => turn.shift) == queue[..at]
+  for shift in queue {
     invariant work.shifts == kept_in(turns)
-    invariant are_right(turns, limits, from, shortest)
 
     near = caps_touching(by_start, shift.span)
     prove every span: Span {

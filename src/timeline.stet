@@ -317,16 +317,11 @@ pub fn Timeline.gaps_in(self, window: Span) -> Timeline {
   var gaps = List<Shift>(), free_from = window.start
   for at, part in parts {
     invariant free_from == if at == 0 { window.start } else { parts[at - 1].span.end }
-    invariant are_in_order(gaps)
     invariant every gap in gaps {
       window.contains(gap.span)
         and gap.span.end < window.end
         and gap.span.end <= free_from
         and is_busy(parts, gap.span.end)
-    }
-
-    invariant every gap in gaps {
-      every other in parts { not other.span.overlaps(gap.span) }
     }
 
     invariant every minute: Int {

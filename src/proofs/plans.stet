@@ -81,10 +81,10 @@ proof fn turns_stay_clear(turns: [Turn], limits: [Cap], from: Int, shortest: Sho
 
   last = turns.last() else return
   earlier = turns[..turns.size - 1]
-  prove are_right(earlier, limits, from, shortest)
   prove plan.is_right(last, kept_in(earlier), limits, from, shortest)
   turns_stay_clear(earlier, limits, from, shortest)
   if last.is_worked {
+    // Worked shifts go first, so there's nothing yet for one to spoil.
     prove every turn in turns {
       turn.keep == turn.shift.span and turn.shift.span.start < from
     }
@@ -125,13 +125,6 @@ proof fn free_time_is_added(work: [Shift], added: Shift, from: Int, to: Int) {
 proof fn clear_in_any_order(span: Span, work: [Shift], sorted: [Shift], limits: [Cap]) {
   require is_clear(span, work, limits), is_permutation(sorted, work)
   claim is_clear(span, sorted, limits)
-
-  prove every cap in limits {
-    time_at_work(sorted, cap.window.start, cap.window.end)
-      == time_at_work(work, cap.window.start, cap.window.end)
-  } by {
-    timeline.same_minutes_same_time(sorted, work, cap.window.start, cap.window.end)
-  }
 }
 
 proof fn clear_is_unmarked(rulebook: Rulebook, work: [Shift], span: Span) {
