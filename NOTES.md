@@ -4,7 +4,8 @@
 None.
 
 ## Rules that must always hold
-1. Minutes from all of a teenager's employers count toward the same limits.
+1. Minutes from all of a teenager's employers count toward the same limits, even in a list for one
+   employer.
 2. The evening curfew depends on whether the next day is a school day.
 3. Looser limits never start before the birthday.
 4. Accepting all the suggested trims leaves no violation. A trim never adds or moves work, and cuts
@@ -19,6 +20,8 @@ None.
 11. A plan leaves every other shift whole, drops it, or cuts it to one stretch of itself that's at
     least the shortest length.
 12. In a plan, a shift never loses time to one whose turn comes later.
+13. A table or a schedule for one employer never names another employer, or lists one of its shifts.
+14. An employer that no row has stops the command, and never looks like a clean record.
 
 ## Other rules
 - The week of a birthday has the stricter of the two weekly limits, for the whole week. Daily limits
@@ -56,3 +59,8 @@ None.
 - A bad value, a missing field or an unknown field in a calendar is reported with its school's name.
   A file that isn't JSON at all is reported by its line and column.
 - A teenager has one calendar. For someone who changes school, staff write one that joins the two.
+- A list for one employer gives the same reasons as the whole list. So "overlaps another shift" or
+  "over 3:00 in the day" may show that a teenager has other work, though never where.
+- `--employer` with a blank name chooses the rows whose employer is blank, and never all of them.
+- With `--employer`, a date that a calendar doesn't cover stops the command even if it's in another
+  employer's shift, or the teenager doesn't work for the one that was asked for.
