@@ -7,7 +7,7 @@ import ./calendar { Dates }
 import ./plan { Plan, Shortest }
 import ./report
 import ./roster { BadInput, Roster }
-import ./timesheet { Timesheet, have_gained, rows_in }
+import ./timesheet { Employer, Timesheet, have_gained, rows_in }
 
 // Checks teenagers' shifts, across all their jobs, against limits that protect their schooling.
 data Options {
@@ -17,7 +17,7 @@ data Options {
 
 type Command =
   | limits(setup: cli.File, Period)                 // show the limits that govern each date
-  | check(setup: cli.File, shifts: Files)           // mark the parts of shifts that break a limit
+  | check(setup: cli.File, shifts: Files, Check)    // mark the parts of shifts that break a limit
   | trim(setup: cli.File, shifts: Files, Trim)      // suggest shorter shifts that break none
   | plan(setup: cli.File, shifts: Files, Planning)  // plan the days ahead, school first
   | room(setup: cli.File, shifts: Files, Period)    // show how much more work each day could hold
@@ -28,6 +28,10 @@ data Period {
   from: Date,  // the first date
   to: Date,    // the last date
 } where from <= to, "--from is after --to"
+
+data Check {
+  employer: Text?,  // only report on this employer's shifts
+}
 
 data Trim {
   csv: Bool,  // print the whole schedule, with every trim accepted
@@ -41,6 +45,7 @@ data Planning {
 
 Options is cli.Cli { teen as "--teen NAME", command as "COMMAND" }
 Period is cli.Cli { from as "--from DATE", to as "--to DATE" }
+Check is cli.Cli { employer as "--employer NAME" }
 Planning is cli.Cli { from as "--from DATE", shortest as "--shortest H:MM" }
 
 fn Period.dates(self) -> Dates { Dates { first: @from, last: @to } }
@@ -92,6 +97,10 @@ fn chosen(staff: Roster, name: Text?) -> List<Size> fails BadInput {
   if name is some(only) { [staff.find(only)] } else { List.filled_by(staff.members.size, i => i) }
 }
 
+fn chosen_employer(sheets: [Timesheet], name: Text?) -> Employer? fails BadInput {
+  timesheet.find_employer(sheets, try name)
+}
+
 data Answer { output: Text, exit_code: u8 = 0 }
 
 fn answer_plan(staff: Roster, members: [Size], sheets: [Timesheet], planning: Planning) -> Answer
@@ -116,13 +125,13 @@ fn run(options: Options) -> Answer fails BadInput {
       staff = read_roster(setup)
       Answer { output: report.limits_table(staff, chosen(staff, options.teen), period.dates()) }
     }
-    :check(setup, files) => {
+    :check(setup, files, check) => {
       staff = read_roster(setup)
-      output = report.violations_table(
-        staff,
-        chosen(staff, options.teen),
-        read_sheets(staff, files),
-      ) else return Answer { output: "No violations.\n" }
+      members = chosen(staff, options.teen)
+      sheets = read_sheets(staff, files)
+      employer = chosen_employer(sheets, check.employer)
+      output = report.violations_table(staff, members, sheets, employer)
+        else return Answer { output: "No violations.\n" }
       Answer { output, exit_code: 1 }
     }
     :trim(setup, files, trim) => {

@@ -787,3 +787,113 @@ test "--shortest is from 0:01 to 24:00, and --from is any date but can't be left
     expect answer.exit_code == 2 and answer.stderr.contains("--from")
   })
 }
+
+const bakery_and_pool = """
+  teen,employer,date,start,end
+  Maya,Corner Bakery,2027-01-11,16:00,19:30
+  Leo,Corner Bakery,2027-01-16,06:00,10:00
+  Maya,Pool,2027-01-17,12:00,14:00
+
+  """
+
+const cinema_only = """
+  teen,employer,date,start,end
+  Leo,Cinema,2027-01-12,16:00,21:00
+  Maya,Cinema,2027-01-16,10:00,14:00
+  Maya,Cinema,2027-01-13,17:00,19:30
+
+  """
+
+// Runs a command on three employers' shifts, and any more rows after them.
+fn expect_answer(command: Str, expected: CommandResult, more_rows: Str = "") {
+  with_example(() => {
+    write_file("setup.json", two_ages)
+    write_file("a.csv", bakery_and_pool)
+    write_file("b.csv", cinema_only + more_rows)
+    expect run_command("{command} setup.json a.csv b.csv") == expected
+  })
+}
+
+test "check --employer marks just that employer's shifts, and exits by them" with scenarios {
+  expect_answer("check --employer Cinema", CommandResult {
+    exit_code: 1,
+    stdout: """
+      Teen  Employer  Date            Shift        Part         Why
+      Maya  Cinema    Wed 2027-01-13  17:00-19:30  19:00-19:30  after the 19:00 curfew
+      Leo   Cinema    Tue 2027-01-12  16:00-21:00  20:00-21:00  over 4:00 in the day
+
+      """,
+  })
+
+  expect_answer("check --employer Pool", CommandResult { stdout: "No violations.\n" })
+}
+
+// This would break no rule if it were Maya's only shift that day.
+const after_the_cinema = "Maya,Pool,2027-01-16,13:30,19:00\n"
+
+test "check --employer still counts the other employers' minutes" with scenarios {
+  expected = CommandResult {
+    exit_code: 1,
+    stdout: """
+      Teen  Employer  Date            Shift        Part         Why
+      Maya  Pool      Sat 2027-01-16  13:30-19:00  13:30-14:00  overlaps another shift
+      Maya  Pool      Sat 2027-01-16  13:30-19:00  18:00-19:00  over 8:00 in the day
+
+      """,
+  }
+
+  expect_answer("check --employer Pool", expected, after_the_cinema)
+}
+
+const employer_commands: List<Str> = ["check"]
+
+test "an employer that no row has is refused, by name" with scenarios {
+  name = each("Cinnema", "Bakery", "Maya", "")
+  expect_answer(
+    "{each(employer_commands)} --employer '{name}'",
+    refusal("no row has the employer \"{name}\""),
+  )
+}
+
+test "a blank --employer chooses the rows with no employer, and not every row" with scenarios {
+  expected = CommandResult {
+    exit_code: 1,
+    stdout: """
+      Teen  Employer  Date            Shift        Part         Why
+      Leo             Thu 2027-01-14  21:00-23:00  22:00-23:00  after the 22:00 curfew
+
+      """,
+  }
+
+  expect_answer("check --employer '{each("", " ")}'", expected, "Leo,,2027-01-14,21:00,23:00\n")
+}
+
+test "a mistake in another employer's row is still refused" with scenarios {
+  (row, message) = each(
+    ("Lee,Cinema,2027-01-14,16:00,17:00", `b.csv: line 5: no teenager is named "Lee"`),
+    (
+      "Leo,Cinema,2026-01-14,16:00,17:00",
+      "Leo: the school's calendar has to cover 2026-01-14, its week and the day after it",
+    ),
+  )
+  expect_answer("{each(employer_commands)} --employer Pool", refusal(message), row)
+}
+
+test "--employer is in the help, and can't be given twice" with scenarios {
+  command = each(employer_commands)
+  with_example(() => {
+    expect run_command("{command} --help").stdout.contains("--employer NAME")
+    answer = run_command("{command} setup.json cinema.csv --employer 'Star Cinema' --employer Pool")
+    expect answer.exit_code == 2 and answer.stdout == ""
+    expect answer.stderr.contains("--employer was given twice")
+  })
+}
+
+test "limits and room don't take --employer" with scenarios {
+  command = each("limits setup.json", "room setup.json cinema.csv")
+  with_example(() => {
+    answer = run_command("{command} --from 2027-01-11 --to 2027-01-11 --employer 'Star Cinema'")
+    expect answer.exit_code == 2 and answer.stdout == ""
+    expect answer.stderr.contains("unknown option --employer")
+  })
+}

@@ -8,7 +8,7 @@ import ./limits { DayLimits }
 import ./plan { Plan, Turn }
 import ./roster { Roster }
 import ./timeline { Shift }
-import ./timesheet { Timesheet }
+import ./timesheet { Employer, Timesheet }
 
 const weekday_names: [Str; 7] = ["Mon", "Tue", "Wed", "Thu", "Fri", "Sat", "Sun"]
 
@@ -73,12 +73,18 @@ fn shift_columns(name: Str, sheet: Timesheet, id: Size) -> List<Text> {
 }
 
 // Returns none if there are no violations.
-pub fn violations_table(staff: Roster, members: [Size], sheets: [Timesheet]) -> Text? {
+pub fn violations_table(
+  staff: Roster,
+  members: [Size],
+  sheets: [Timesheet],
+  employer: Employer?,
+) -> Text? {
   var rows: List<List<Text>> = [["Teen", "Employer", "Date", "Shift", "Part", "Why"]]
   for member in members {
     sheet = sheets[member]
     for violation in sheet.check(staff, member) {
       id = violation.part.id
+      if not sheet.is_for(id, employer) { continue }
       var row = shift_columns(staff.members[member].name, sheet, id)
       row.append([show_span(violation.part.span, sheet.date_of(id)), reason(violation.rule)])
       rows.push(row)

@@ -3,6 +3,7 @@ part proofs/rows
 
 import csv
 import time { Date }
+import unicode
 import ./calendar { Dates }
 import ./clock { ClockTime, Span, minutes_per_day }
 import ./copies
@@ -75,6 +76,25 @@ pub fn Timesheet.dates(self) -> Dates? {
 
 // Returns the date on which a shift starts.
 pub fn Timesheet.date_of(self, id: Size) -> Date { clock.date_of(@shifts[id].span.start) }
+
+// An employer that some row has. Employers match as names do.
+pub type Employer { key: Text }
+
+// A name that no row has is refused, since an empty list would look like a clean record.
+pub fn find_employer(sheets: [Timesheet], name: Str) -> Employer fails BadInput {
+  key = unicode.name_key(name)
+  if not sheets.any(sheet => sheet.employers.any(written => unicode.name_key(written) == key)) {
+    fail BadInput { message: "no row has the employer \"{name}\"" }
+  }
+
+  Employer { key }
+}
+
+// Whether a shift belongs in this employer's list. With none, the list is for them all. Only ask
+// this of an answer, since every employer's shifts have to count toward the limits.
+pub fn Timesheet.is_for(self, id: Size, employer: Employer?) -> Bool {
+  if employer is some(only) { unicode.name_key(@employers[id]) == only.key } else { true }
+}
 
 pub fn Timesheet.check(self, staff: Roster, member: Size) -> List<Violation> fails BadInput {
   require member < staff.members.size
