@@ -34,7 +34,8 @@ data Check {
 }
 
 data Trim {
-  csv: Bool,  // print the whole schedule, with every trim accepted
+  employer: Text?,  // only report on this employer's shifts
+  csv: Bool,        // print the whole schedule, with every trim accepted
 }
 
 data Planning {
@@ -46,6 +47,7 @@ data Planning {
 Options is cli.Cli { teen as "--teen NAME", command as "COMMAND" }
 Period is cli.Cli { from as "--from DATE", to as "--to DATE" }
 Check is cli.Cli { employer as "--employer NAME" }
+Trim is cli.Cli { employer as "--employer NAME" }
 Planning is cli.Cli { from as "--from DATE", shortest as "--shortest H:MM" }
 
 fn Period.dates(self) -> Dates { Dates { first: @from, last: @to } }
@@ -111,7 +113,7 @@ fn answer_plan(staff: Roster, members: [Size], sheets: [Timesheet], planning: Pl
   }
 
   output = if planning.csv {
-    timesheet.schedule_csv(staff, members, sheets, member => plans[member].schedule())
+    timesheet.schedule_csv(staff, members, sheets, none, member => plans[member].schedule())
   } else {
     report.plans_table(staff, sheets, plans) else "Nothing to change.\n"
   }
@@ -138,18 +140,22 @@ fn run(options: Options) -> Answer fails BadInput {
       staff = read_roster(setup)
       members = chosen(staff, options.teen)
       sheets = read_sheets(staff, files)
+      employer = chosen_employer(sheets, trim.employer)
       if trim.csv {
         return Answer {
           output: timesheet.schedule_csv(
             staff,
             members,
             sheets,
+            employer,
             member => sheets[member].trim(staff, member),
           ),
         }
       }
 
-      Answer { output: report.trims_table(staff, members, sheets) else "Nothing to trim.\n" }
+      Answer {
+        output: report.trims_table(staff, members, sheets, employer) else "Nothing to trim.\n",
+      }
     }
     :plan(setup, files, planning) => {
       staff = read_roster(setup)

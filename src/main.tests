@@ -845,7 +845,36 @@ test "check --employer still counts the other employers' minutes" with scenarios
   expect_answer("check --employer Pool", expected, after_the_cinema)
 }
 
-const employer_commands: List<Str> = ["check"]
+test "trim --employer lists that employer's shifts and copies, as each row spells it"
+    with scenarios {
+  expected = CommandResult {
+    stdout: """
+      Teen  Employer  Date            Shift         Cut  Suggested
+      Maya  Cinema    Wed 2027-01-13  17:00-19:30  0:30  17:00-19:00
+      Maya  CINEMA    Sat 2027-01-16  10:00-14:00  4:00  listed twice: delete this copy
+      Leo   Cinema    Tue 2027-01-12  16:00-21:00  1:00  16:00-20:00
+
+      """,
+  }
+
+  expect_answer("trim --employer ' cinema '", expected, "Maya,CINEMA,2027-01-16,10:00,14:00\n")
+  expect_answer("trim --employer Pool", CommandResult { stdout: "Nothing to trim.\n" })
+}
+
+test "trim --csv --employer prints the headings, and then that employer's rows" with scenarios {
+  expect_answer("trim --csv --employer 'Corner Bakery'", CommandResult {
+    stdout: """
+      teen,employer,date,start,end
+      Maya,Corner Bakery,2027-01-11,16:00,19:00
+      Leo,Corner Bakery,2027-01-16,06:00,10:00
+
+      """,
+  })
+
+  expect_answer("trim --csv --employer Pool --teen Leo", CommandResult { stdout: header })
+}
+
+const employer_commands: List<Str> = ["check", "trim", "trim --csv"]
 
 test "an employer that no row has is refused, by name" with scenarios {
   name = each("Cinnema", "Bakery", "Maya", "")

@@ -103,11 +103,17 @@ fn table_of_cuts(rows: [List<Text>]) -> Text? {
 }
 
 // Returns none if nothing has to be trimmed.
-pub fn trims_table(staff: Roster, members: [Size], sheets: [Timesheet]) -> Text? {
+pub fn trims_table(
+  staff: Roster,
+  members: [Size],
+  sheets: [Timesheet],
+  employer: Employer?,
+) -> Text? {
   var rows: List<List<Text>> = [["Teen", "Employer", "Date", "Shift", "Cut", "Suggested"]]
   for member in members {
     sheet = sheets[member]
     for suggestion in sheet.suggestions(sheet.trim(staff, member)) {
+      if not sheet.is_for(suggestion.id, employer) { continue }
       var row = shift_columns(staff.members[member].name, sheet, suggestion.id)
       row.push(clock.format_hours(suggestion.minutes_cut))
       advice = if suggestion.is_copy { copy_advice } else { drop_advice }

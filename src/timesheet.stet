@@ -316,6 +316,7 @@ pub fn schedule_csv(
   staff: Roster,
   members: [Size],
   sheets: [Timesheet],
+  employer: Employer?,
   kept_by: fn(Size) -> List<Shift> fails BadInput,
 ) -> Text fails BadInput {
   var out = csv.Writer.for_people(',', line_ending: :lf)
@@ -324,6 +325,7 @@ pub fn schedule_csv(
     teen = staff.members[member].name
     sheet = sheets[member]
     for part in kept_by(member) {
+      if not sheet.is_for(part.id, employer) { continue }
       date = clock.date_of(part.span.start)
       start = clock.time_on(date, part.span.start)
       end = clock.time_on(date, part.span.end)
