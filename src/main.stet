@@ -41,6 +41,7 @@ data Trim {
 data Planning {
   from: Date,                                  // the first date whose shifts can still change
   shortest: Shortest = plan.default_shortest,  // the least that a shift may be cut to
+  employer: Text?,                             // only report on this employer's shifts
   csv: Bool,                                   // print the whole schedule, with the plan accepted
 }
 
@@ -48,7 +49,10 @@ Options is cli.Cli { teen as "--teen NAME", command as "COMMAND" }
 Period is cli.Cli { from as "--from DATE", to as "--to DATE" }
 Check is cli.Cli { employer as "--employer NAME" }
 Trim is cli.Cli { employer as "--employer NAME" }
-Planning is cli.Cli { from as "--from DATE", shortest as "--shortest H:MM" }
+
+Planning is cli.Cli {
+  from as "--from DATE", shortest as "--shortest H:MM", employer as "--employer NAME"
+}
 
 fn Period.dates(self) -> Dates { Dates { first: @from, last: @to } }
 
@@ -105,20 +109,29 @@ fn chosen_employer(sheets: [Timesheet], name: Text?) -> Employer? fails BadInput
 
 data Answer { output: Text, exit_code: u8 = 0 }
 
+// Whether a worked shift in this employer's list breaks a rule.
+fn has_violation(found: Plan, sheet: Timesheet, employer: Employer?) -> Bool {
+  found.turns.any(turn => {
+    turn.is_worked and not turn.why.is_empty() and sheet.is_for(turn.shift.id, employer)
+  })
+}
+
 fn answer_plan(staff: Roster, members: [Size], sheets: [Timesheet], planning: Planning) -> Answer
     fails BadInput {
+  employer = chosen_employer(sheets, planning.employer)
   var plans = Map<Size, Plan>()
   for member in members {
     plans[member] = sheets[member].plan(staff, member, planning.from, planning.shortest)
   }
 
   output = if planning.csv {
-    timesheet.schedule_csv(staff, members, sheets, none, member => plans[member].schedule())
+    timesheet.schedule_csv(staff, members, sheets, employer, member => plans[member].schedule())
   } else {
-    report.plans_table(staff, sheets, plans) else "Nothing to change.\n"
+    report.plans_table(staff, sheets, plans, employer) else "Nothing to change.\n"
   }
 
-  Answer { output, exit_code: if plans.any((_, found) => found.has_violation()) { 1 } else { 0 } }
+  is_broken = plans.any((member, found) => has_violation(found, sheets[member], employer))
+  Answer { output, exit_code: if is_broken { 1 } else { 0 } }
 }
 
 fn run(options: Options) -> Answer fails BadInput {

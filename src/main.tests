@@ -874,7 +874,37 @@ test "trim --csv --employer prints the headings, and then that employer's rows" 
   expect_answer("trim --csv --employer Pool --teen Leo", CommandResult { stdout: header })
 }
 
-const employer_commands: List<Str> = ["check", "trim", "trim --csv"]
+test "plan --employer lists that employer's changes, and another's worked shift can't make it fail"
+    with scenarios {
+  expect_answer("plan --from 2027-01-12 --employer Cinema", CommandResult {
+    stdout: """
+      Teen  Employer  Date            Shift         Cut  Suggested    Why
+      Maya  Cinema    Wed 2027-01-13  17:00-19:30  0:30  17:00-19:00  after the 19:00 curfew
+      Leo   Cinema    Tue 2027-01-12  16:00-21:00  1:00  16:00-20:00  over 4:00 in the day
+
+      """,
+  })
+}
+
+test "with --teen and --employer, both apply" with scenarios {
+  options = "--from 2027-01-12 --csv --teen Maya --employer 'corner bakery'"
+  expect_answer("plan {options}", CommandResult {
+    exit_code: 1,
+    stdout: header + "Maya,Corner Bakery,2027-01-11,16:00,19:30\n",
+  })
+
+  expect_answer("plan --from 2027-01-13 --teen Leo --employer Pool", CommandResult {
+    stdout: "Nothing to change.\n",
+  })
+}
+
+const employer_commands: List<Str> = [
+  "check",
+  "trim",
+  "trim --csv",
+  "plan --from 2027-01-13",
+  "plan --from 2027-01-13 --csv",
+]
 
 test "an employer that no row has is refused, by name" with scenarios {
   name = each("Cinnema", "Bakery", "Maya", "")

@@ -140,7 +140,12 @@ fn turn_columns(turn: Turn, date: Date) -> List<Text> {
 }
 
 // `plans` has the plan of each member to report on. Returns none if there's nothing to list.
-pub fn plans_table(staff: Roster, sheets: [Timesheet], plans: Map<Size, Plan>) -> Text? {
+pub fn plans_table(
+  staff: Roster,
+  sheets: [Timesheet],
+  plans: Map<Size, Plan>,
+  employer: Employer?,
+) -> Text? {
   var rows: List<List<Text>> = [["Teen", "Employer", "Date", "Shift", "Cut", "Suggested", "Why"]]
   for member, found in plans {
     sheet = sheets[member]
@@ -157,6 +162,7 @@ pub fn plans_table(staff: Roster, sheets: [Timesheet], plans: Map<Size, Plan>) -
 
     listed.sort_by(((shift, _)) => (shift.span.start, shift.id))
     for (shift, columns) in take listed {
+      if not sheet.is_for(shift.id, employer) { continue }
       rows.push(shift_columns(staff.members[member].name, sheet, shift.id) + columns)
     }
   }
