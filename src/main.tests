@@ -1,5 +1,6 @@
 // These tests run the real main on a simulated machine, with the files in example/.
 import csv
+import random
 import server/scenarios { CommandResult, run_command, write_file }
 import ./busy { busy_world }
 import ./clock
@@ -955,4 +956,69 @@ test "limits and room don't take --employer" with scenarios {
     expect answer.exit_code == 2 and answer.stdout == ""
     expect answer.stderr.contains("unknown option --employer")
   })
+}
+
+// Each employer has two spellings. The others' names are easy to mistake for the first one's.
+const lookalikes: [[Str; 2]; 3] = [
+  ["Café", "CAFE\u{301}"],
+  ["Cafe", "cafe"],
+  ["Café Royal", "café royal"],
+]
+
+type Lookalike = Int where 0 <= it < 3
+
+// Gives the world's jobs to any teenager and employer, and lists some of them twice.
+fn mixed_rows(world: World, seed: u64) -> List<List<Text>> {
+  var rng = random.new(seed), rows = List<List<Text>>()
+  for job in world.jobs {
+    teen = if rng.chance(0.8) { "Zoë" } else { "Ben" }
+    (start, end) = (clock.format_hours(job.start), clock.format_hours(job.end))
+    for _ in 0..rng.between(1, 2) {
+      rows.push([teen, lookalikes[rng.below(3)][rng.below(2)], "{world.date(job.day)}", start, end])
+    }
+  }
+
+  rows
+}
+
+// The whole lists are compared with the model above.
+test "a list for one employer is the whole list, less the other employers' rows" (
+  seed: u64,
+  from: Day,
+  employer: Lookalike,
+  is_for_one_teen: Bool,
+) with scenarios {
+  world = busy_world(seed)
+  shifts = mixed_rows(world, seed)
+  ours = lookalikes[employer]
+  inputs = "setup.json a.csv" + if is_for_one_teen { " --teen Ben" } else { "" }
+  plan_command = "plan --from {world.date(from)}"
+  with_world(world, () => {
+    write_file("a.csv", header + shifts.map(row => row.join(",") + "\n").join(""))
+    plan_rows = table_rows(run_command("{plan_command} {inputs}").stdout)
+    has_broken = plan_rows.any(row => ours.has(row[1]) and row[5] == "already worked")
+
+    for command in ["check", "trim", "trim --csv", plan_command, "{plan_command} --csv"] {
+      answer = run_command("{command} {inputs} --employer ' {ours[1]} '")
+      if not shifts.any(row => ours.has(row[1])) {
+        expect answer == refusal("no row has the employer \" {ours[1]} \"")
+        continue
+      }
+
+      expected = rows_printed(command, run_command("{command} {inputs}").stdout)
+        .filter(row => ours.has(row[1]))
+      expect rows_printed(command, answer.stdout) == expected
+      is_broken = if command == "check" {
+        not expected.is_empty()
+      } else {
+        command.starts_with("plan") and has_broken
+      }
+
+      expect answer.exit_code == if is_broken { 1 } else { 0 }
+    }
+  })
+}
+
+fn rows_printed(command: Str, output: Str) -> List<List<Text>> {
+  if command.ends_with("--csv") { csv.rows(output, ',')[1..] } else { table_rows(output) }
 }

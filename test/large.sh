@@ -49,6 +49,15 @@ code=0
 "$PROGRAM" check setup.json planned.csv > out
 [ "$(cat out)" = "No violations." ]
 
+# One employer's schedule is just its rows of the whole one.
+"$PROGRAM" plan setup.json shifts.csv --from 2026-01-01 --csv --employer e3 > out
+grep -e '^teen,' -e ',E3,' planned.csv | cmp - out
+"$PROGRAM" trim setup.json shifts.csv --csv --employer e3 > out
+grep -e '^teen,' -e ',E3,' trimmed.csv | cmp - out
+"$PROGRAM" check setup.json shifts.csv | grep ' E3 ' | tr -s ' ' > marked
+"$PROGRAM" check setup.json shifts.csv --employer e3 | tail -n +2 | tr -s ' ' | cmp - marked
+[ -s marked ]
+
 "$PROGRAM" limits setup.json --from 2026-08-09 --to 2027-08-08 > out
 [ "$(wc -l < out)" -eq $((teens * 365 + 1)) ]
 "$PROGRAM" room setup.json trimmed.csv --from 2026-08-09 --to 2027-08-08 > out
