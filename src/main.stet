@@ -3,6 +3,7 @@ import cli
 import io
 import system
 import time { Date }
+import unicode
 import ./calendar { Dates }
 import ./plan { Plan, Shortest }
 import ./report
@@ -111,6 +112,8 @@ data Answer { output: Text, exit_code: u8 = 0 }
 
 // Whether a worked shift in this employer's list breaks a rule.
 fn has_violation(found: Plan, sheet: Timesheet, employer: Employer?) -> Bool {
+  claim if employer is none { result == found.has_violation() }
+
   found.turns.any(turn => {
     turn.is_worked and not turn.why.is_empty() and sheet.is_for(turn.shift.id, employer)
   })
@@ -134,7 +137,26 @@ fn answer_plan(staff: Roster, members: [Size], sheets: [Timesheet], planning: Pl
   Answer { output, exit_code: if is_broken { 1 } else { 0 } }
 }
 
+// Whether the command line lets a row with this employer be printed.
+spec fn Command.may_show(self, written: Str) -> Bool {
+  asked = match self {
+    :check(_, _, check) => check.employer
+    :trim(_, _, trim) => trim.employer
+    :plan(_, _, planning) => planning.employer
+    :limits(_, _) | :room(_, _, _) => none
+  }
+
+  if asked is some(name) { unicode.name_key(written) == unicode.name_key(name) } else { true }
+}
+
 fn run(options: Options) -> Answer fails BadInput {
+  // No row of a table or a schedule is made from another employer's shift.
+  claim before report.shift_columns(_, sheet, id) {
+    if sheet.employers.get(id) is some(written) { options.command.may_show(written) }
+  }
+
+  claim before timesheet.write_shift(_, _, written, _) { options.command.may_show(written) }
+
   match options.command {
     :limits(setup, period) => {
       staff = read_roster(setup)

@@ -68,8 +68,14 @@ fn reason(rule: Rule) -> Text {
 }
 
 fn shift_columns(name: Str, sheet: Timesheet, id: Size) -> List<Text> {
+  claim result.size == 4 and sheet.employers.get(id) == result[1]
+
   date = sheet.date_of(id)
   [name, sheet.employers[id], show_date(date), show_span(sheet.shifts[id].span, date)]
+}
+
+spec fn is_in_list(sheet: Timesheet, id: Size, employer: Employer?) -> Bool {
+  if sheet.employers.get(id) is some(written) { timesheet.may_show(employer, written) }
 }
 
 // Returns none if there are no violations.
@@ -79,6 +85,8 @@ pub fn violations_table(
   sheets: [Timesheet],
   employer: Employer?,
 ) -> Text? {
+  claim before shift_columns(_, shown, id) { is_in_list(shown, id, employer) }
+
   var rows: List<List<Text>> = [["Teen", "Employer", "Date", "Shift", "Part", "Why"]]
   for member in members {
     sheet = sheets[member]
@@ -109,6 +117,8 @@ pub fn trims_table(
   sheets: [Timesheet],
   employer: Employer?,
 ) -> Text? {
+  claim before shift_columns(_, shown, id) { is_in_list(shown, id, employer) }
+
   var rows: List<List<Text>> = [["Teen", "Employer", "Date", "Shift", "Cut", "Suggested"]]
   for member in members {
     sheet = sheets[member]
@@ -146,6 +156,8 @@ pub fn plans_table(
   plans: Map<Size, Plan>,
   employer: Employer?,
 ) -> Text? {
+  claim before shift_columns(_, shown, id) { is_in_list(shown, id, employer) }
+
   var rows: List<List<Text>> = [["Teen", "Employer", "Date", "Shift", "Cut", "Suggested", "Why"]]
   for member, found in plans {
     sheet = sheets[member]

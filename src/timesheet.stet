@@ -80,8 +80,19 @@ pub fn Timesheet.date_of(self, id: Size) -> Date { clock.date_of(@shifts[id].spa
 // An employer that some row has. Employers match as names do.
 pub type Employer { key: Text }
 
+// Whether a row whose employer is written this way belongs in the list.
+pub spec fn may_show(employer: Employer?, written: Str) -> Bool {
+  if employer is some(only) { only.key == unicode.name_key(written) }
+}
+
 // A name that no row has is refused, since an empty list would look like a clean record.
 pub fn find_employer(sheets: [Timesheet], name: Str) -> Employer fails BadInput {
+  claim succeeds == any sheet in sheets {
+    any written in sheet.employers { unicode.name_key(written) == unicode.name_key(name) }
+  }
+
+  claim if succeeds { result.key == unicode.name_key(name) }
+
   key = unicode.name_key(name)
   if not sheets.any(sheet => sheet.employers.any(written => unicode.name_key(written) == key)) {
     fail BadInput { message: "no row has the employer \"{name}\"" }
@@ -319,6 +330,8 @@ pub fn schedule_csv(
   employer: Employer?,
   kept_by: fn(Size) -> List<Shift> fails BadInput,
 ) -> Text fails BadInput {
+  claim before write_shift(_, _, written, _) { may_show(employer, written) }
+
   var out = csv.Writer.for_people(',', line_ending: :lf)
   out.write_header<Row>()
   for member in members {
@@ -326,12 +339,16 @@ pub fn schedule_csv(
     sheet = sheets[member]
     for part in kept_by(member) {
       if not sheet.is_for(part.id, employer) { continue }
-      date = clock.date_of(part.span.start)
-      start = clock.time_on(date, part.span.start)
-      end = clock.time_on(date, part.span.end)
-      out.write_row([teen, sheet.employers[part.id], "{date}", "{start}", "{end}"])
+      write_shift(edit out, teen, sheet.employers[part.id], part.span)
     }
   }
 
   out.take_text()
+}
+
+fn write_shift(edit out: csv.Writer, teen: Str, employer: Str, span: Span) {
+  date = clock.date_of(span.start)
+  start = clock.time_on(date, span.start)
+  end = clock.time_on(date, span.end)
+  out.write_row([teen, employer, "{date}", "{start}", "{end}"])
 }
