@@ -11,6 +11,7 @@ import ./roster { BadInput, Roster }
 import ./timesheet { Employer, Timesheet, have_gained, rows_in }
 
 // Checks teenagers' shifts, across all their jobs, against limits that protect their schooling.
+// For a list to send to one employer, add --employer NAME to check, trim or plan.
 data Options {
   teen: Text?,  // only report on this teenager
   command: Command,

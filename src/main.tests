@@ -942,6 +942,7 @@ test "a mistake in another employer's row is still refused" with scenarios {
 test "--employer is in the help, and can't be given twice" with scenarios {
   command = each(employer_commands)
   with_example(() => {
+    expect run_command("--help").stdout.contains("--employer NAME")
     expect run_command("{command} --help").stdout.contains("--employer NAME")
     answer = run_command("{command} setup.json cinema.csv --employer 'Star Cinema' --employer Pool")
     expect answer.exit_code == 2 and answer.stdout == ""
