@@ -1023,3 +1023,36 @@ test "a list for one employer is the whole list, less the other employers' rows"
 fn rows_printed(command: Str, output: Str) -> List<List<Text>> {
   if command.ends_with("--csv") { csv.rows(output, ',')[1..] } else { table_rows(output) }
 }
+
+const shift_commands: List<Str> = employer_commands + ["room --from 2027-01-11 --to 2027-01-11"]
+
+// Runs a command on Maya's and Leo's setup, and one file of shifts.
+fn expect_for_file(command: Str, text: Str, expected: CommandResult) {
+  with_example(() => {
+    write_file("setup.json", two_ages)
+    write_file("a.csv", text)
+    expect run_command("{command} setup.json a.csv") == expected
+  })
+}
+
+const not_one_line =
+  `a row has to be one line, but a cell has a line break or a " that isn't closed`
+
+test "two ditto marks stop every command, however the rows between them are written"
+    with scenarios {
+  text = each(
+    """
+      teen,employer,date,start,end
+      Maya,Cafe,2027-01-09,10:00,11:00
+      Maya,",2027-01-11,'15:00,'21:00
+      Leo,",2027-01-16,12:00,13:00
+      """,
+    """
+      teen,employer,date,start,end,note
+      Maya,Cafe,2027-01-09,10:00,11:00,
+      Maya,",2027-01-11,15:00,21:00
+      Leo,",2027-01-16,12:00,13:00,swap
+      """,
+  )
+  expect_for_file(each(shift_commands), text, refusal("a.csv: line 3: {not_one_line}"))
+}
