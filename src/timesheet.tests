@@ -134,3 +134,72 @@ test "a row is skipped if all its cells are blank, and is otherwise counted or r
     expect read([text]) fails BadInput { .. }
   }
 }
+
+type FreeText = plain | empty | quoted | ditto | opened | closed | two_lines
+
+fn FreeText.written(self) -> Str {
+  match self {
+    :plain => "A"
+    :empty => ""
+    :quoted => `"Star, Inc"`
+    :ditto => `"`
+    :opened => `"Joe's`
+    :closed => `Joe's"`
+    :two_lines => "\"A\nB\""
+  }
+}
+
+// A line may be written in any way that a person might, whether or not it can be read.
+data TypedLine { is_maya: Bool, employer: FreeText, times: Int where 0 <= it < 4, note: FreeText? }
+
+fn TypedLine.written(self, day: Int) -> Text {
+  on = "2027-01-{day.zero_pad(2)}"
+  when = ["{on},16:00,17:00", "'{on},'16:00,'17:00", "{day} Jan,4pm,5pm", "{on},,"][@times]
+  note = @note.map(note => ",{note.written()}") else ""
+  "{if @is_maya { "Maya" } else { "Omar" }},{@employer.written()},{when}{note}\n"
+}
+
+test "every line is one shift of the teenager that it names, or the file is refused" (
+  first: TypedLine,
+  second: TypedLine,
+  third: TypedLine?,
+) {
+  // Most drawn files are refused, so this also tries each pair of quotes on the first two lines.
+  var lines: List<TypedLine> = [first, second]
+  for edit line in lines {
+    line.employer = each(line.employer, :ditto, :opened, :closed)
+  }
+
+  if third is some(line) { lines.push(line) }
+  var text = "teen,employer,date,start,end,note\n"
+  for i, line in lines { text.add(line.written(11 + i)) }
+
+  sheets = read([text]) catch _ { return }
+  for member, name in ["Maya", "Omar"] {
+    named = text.lines().filter(line => line.starts_with(name))
+    expect sheets[member].shifts.size == named.size
+    for id, line in named { expect line.contains("{sheets[member].date_of(id)}") }
+  }
+
+  expect sheets.sum(sheet => sheet.shifts.size) == text.lines().size - 1
+}
+
+test "a line break in any cell is refused, with the line on which its row starts" {
+  var rows: List<List<Text>> = [
+    ["teen", "employer", "date", "start", "end", "note"],
+    ["Maya", "A", "2027-01-11", "16:00", "17:00", "swap"],
+    ["", "", "", "", "", ""],
+    ["Omar", "A", "2027-01-12", "16:00", "17:00", ""],
+  ]
+  line_break = each("\n", "\r\n", "\r", "\u{b}", "\u{c}", "\u{85}", "\u{2028}", "\u{2029}")
+  (row, column) = (each(0..4), each(0..6))
+  cell = rows[row][column] + line_break
+  rows[row][column] = "\"{cell}\"" + each("", `"`, "x", ",x")
+  if not line_break.has('\n') and each(false, true) { rows[row][column] = cell + "x" }
+
+  // There's an empty line before each row.
+  ending = each("\n", "\r\n")
+  text = rows.map(cells => ending + cells.join(",") + ending).join("")
+  message = complaint(text)
+  expect message.starts_with("line {2 * row + 2}:") or message.contains("on line {2 * row + 2} ")
+}
