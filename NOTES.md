@@ -13,8 +13,8 @@ None.
 5. A minute of a shift is marked with each limit that it breaks, and no other.
 6. Taking on the extra work that a day is said to hold breaks no limit, and the day holds no more.
 7. A date that the school's calendar doesn't cover is never taken for a day off.
-8. Every row of every file is counted for the teenager that it names, or the command stops. Only a
-   row below the headings whose cells are all blank is skipped.
+8. Every line of a shift file, but for the headings and blank rows, is one shift of the teenager
+   that it names, or the command stops. A row is blank if all its cells are.
 9. No date that staff write in a calendar is ignored for lying outside what it covers.
 10. A plan never changes a worked shift, and accepting it leaves no violation in any other shift.
 11. A plan leaves every other shift whole, drops it, or cuts it to one stretch of itself that's at
@@ -54,8 +54,9 @@ None.
   ends when it starts, stops the command, and so does a date that a calendar doesn't cover.
 - A shift whose start is written past 24:00 is shown under the next date, and a plan takes that for
   the date on which it starts. It stops the command if its end, even on that next date, is earlier.
-- A quoted cell may have several lines, but one that looks like rows of shifts stops the command. Two
-  stray quotes, such as ditto marks, would otherwise hide the shifts between them.
+- A line break is LF, CR, a vertical tab, a form feed, U+0085, U+2028 or U+2029. One in a quoted cell
+  stops the command even if the row is otherwise blank. If a name in the setup has one, `--csv` writes
+  a space.
 - A bad value, a missing field or an unknown field in a calendar is reported with its school's name.
   A file that isn't JSON at all is reported by its line and column.
 - A teenager has one calendar. For someone who changes school, staff write one that joins the two.

@@ -314,11 +314,8 @@ fn Booking.cells(self) -> List<Text> {
   ]
 }
 
-fn Booking.could_hide_a_shift(self) -> Bool {
-  @employer.has('\n')
-    and @employer.count(",") >= 4
-    and @employer.split_in(ascii_set(",\n")).filter(cell => cell.has(':') or cell.has('-')).size
-      >= 2
+fn Booking.has_line_break(self) -> Bool {
+  @employer.chars.any(c => c is '\n'..='\r' | '\u{85}' | '\u{2028}' | '\u{2029}')
 }
 
 test "the file that trim writes has no violations" (bookings: List<Booking>) with scenarios {
@@ -330,9 +327,8 @@ test "the file that trim writes has no violations" (bookings: List<Booking>) wit
     write_file("shifts.csv", text)
     trimmed = run_command("trim setup.json shifts.csv --csv")
 
-    // An employer's name that has a shift in it is written just as two ditto marks are.
-    if bookings.any(booking => booking.could_hide_a_shift()) and trimmed.exit_code == 2 {
-      expect trimmed.stderr.contains("joins several rows into one")
+    if bookings.find_where(booking => booking.has_line_break()) is some(index) {
+      expect trimmed == refusal("shifts.csv: line {index + 2}: {not_one_line}")
       return
     }
 
@@ -1055,4 +1051,13 @@ test "two ditto marks stop every command, however the rows between them are writ
       """,
   )
   expect_for_file(each(shift_commands), text, refusal("a.csv: line 3: {not_one_line}"))
+}
+
+test "a schedule reads back if a name in the setup ends with a line break" with scenarios {
+  with_example(() => {
+    write_file("setup.json", setup.replace("Maya", "Maya" + each(`\n`, `\r\n`, `\u2028`)))
+    trimmed = run_command("trim setup.json bakery.csv --csv").stdout
+    write_file("trimmed.csv", trimmed)
+    expect run_command("trim setup.json trimmed.csv --csv") == CommandResult { stdout: trimmed }
+  })
 }

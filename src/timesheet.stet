@@ -229,6 +229,7 @@ pub fn add_csv(edit sheets: List<Timesheet>, staff: Roster, text: Str) fails Bad
 
   claim if succeeds { have_gained(sheets, old sheets, staff, rows_in(text)) }
 
+  refuse_line_breaks(text)
   {
     var reader = open(text)
     spec var count = 0
@@ -241,7 +242,6 @@ pub fn add_csv(edit sheets: List<Timesheet>, staff: Roster, text: Str) fails Bad
 
       // A spreadsheet saves an empty row as a line of commas.
       if not reader.row.all(cell => cell.is_blank()) {
-        refuse_joined_rows(reader.row, reader.line)
         row = current_row(reader)
         spec before = sheets
         add_row(edit sheets, staff, row) catch e {
@@ -272,7 +272,6 @@ fn open(text: Str) -> csv.Reader {
 
   var reader = csv.named_reader(text, ',')
   proof csv.table_splits_at_first_record(reader.names, csv.without_bom(text, true), ',')
-  refuse_joined_rows(reader.names, reader.line)
   reader.rename_columns(name => name.trim().lower_ascii())
   for column in csv.column_names<Row>() {
     if not reader.names.has(column) {
@@ -283,21 +282,29 @@ fn open(text: Str) -> csv.Reader {
   reader
 }
 
-// Two stray quotes, such as ditto marks, make one cell of everything between them. That's valid
-// CSV, but the shifts in it would go uncounted. Unlike a note of several lines, such a cell has a
-// whole row's commas, with a date and two times between them. One of those may be mistyped.
-fn refuse_joined_rows(cells: [Text], line: Int) fails BadInput {
-  for cell in cells {
-    if not cell.has('\n') or cell.count(",") < cells.size - 1 { continue }
-    pieces = cell.lines().flat_map(text => text.split(',').list())
-    if pieces.count(piece => is_date_or_time(piece.trim())) >= 2 {
-      fail BadInput { message: "line {line}: a \" joins several rows into one: remove it" }
+// A row is one line. CSV lets a quoted cell have several, but then two stray quotes, such as ditto
+// marks, would make one cell of the shifts between them.
+fn refuse_line_breaks(text: Str) fails BadInput {
+  for index, line in text.lines() {
+    if has_broken_cell(line) {
+      mistake = `a row has to be one line, but a cell has a line break or a " that isn't closed`
+      fail BadInput { message: "line {index + 1}: {mistake}" }
     }
   }
 }
 
-fn is_date_or_time(text: Str) -> Bool {
-  Date.read(text) is not none or ClockTime.read(text) is not none
+// A line that's wrong in another way is left for the reader, which says how.
+fn has_broken_cell(line: Str) -> Bool {
+  has_break = line.chars.any(is_line_break)
+  if has_break or line.has('"') {
+    _ = csv.rows(line, ',') catch e { return e.kind is :unclosed_quote }
+  }
+
+  has_break
+}
+
+fn is_line_break(c: Char) -> Bool {
+  c is '\n' | '\u{b}' | '\u{c}' | '\r' | '\u{85}' | '\u{2028}' | '\u{2029}'
 }
 
 fn current_row(reader: csv.Reader) -> Row {
@@ -335,7 +342,8 @@ pub fn schedule_csv(
   var out = csv.Writer.for_people(',', line_ending: :lf)
   out.write_header<Row>()
   for member in members {
-    teen = staff.members[member].name
+    // A name in the setup may have a line break, which a cell can't.
+    teen = unicode.split_where(staff.members[member].name, is_line_break).join(" ")
     sheet = sheets[member]
     for part in kept_by(member) {
       if not sheet.is_for(part.id, employer) { continue }

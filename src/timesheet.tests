@@ -80,7 +80,7 @@ test "shifts on the first and last dates are read, and refused if no calendar co
 
 test "ditto marks can't hide a shift" {
   text = "{header}Maya,\",2027-01-11,15:00,23:00\nMaya,\",2027-01-12,16:00,17:00\n"
-  expect complaint(text).starts_with("line 2: a \" joins several rows into one")
+  expect complaint(text).starts_with("line 2: a row has to be one line")
 }
 
 // What people type in a cell of free text, with or without the quotes that CSV asks for.
@@ -99,18 +99,18 @@ test "whatever two cells have quotes, each line's shift is counted or the file i
   expect sheets[0].shifts.size == 3
 }
 
-test "a note may have several lines, with commas or dates in them" {
+test "a note of several lines is refused, even if it looks nothing like a shift" {
   note = each(
     "Swapped with Omar, from\n2027-01-10, 15:00",
     "Bring a hat, gloves, an apron, boots,\nlunch, water, and a pen",
   )
-  sheets = read(["teen,employer,date,start,end,note\nMaya,A,2027-01-11,16:00,17:00,\"{note}\"\n"])
-  expect sheets[0].shifts.size == 1
+  text = "teen,employer,date,start,end,note\nMaya,A,2027-01-11,16:00,17:00,\"{note}\"\n"
+  expect complaint(text).starts_with("line 2: a row has to be one line")
 }
 
-test "one time among a cell's commas isn't taken for a shift" {
-  sheets = read(["{header}Omar,\",,,2:00\n,\",2027-01-08,0:00,0:01\n"])
-  expect sheets[1].employers == [",,,2:00\n,"]
+test "an employer of several lines is refused, even with just one time among its commas" {
+  text = "{header}Omar,\",,,2:00\n,\",2027-01-08,0:00,0:01\n"
+  expect complaint(text).starts_with("line 2: a row has to be one line")
 }
 
 test "a spreadsheet's blank row is skipped" {
