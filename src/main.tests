@@ -1061,3 +1061,15 @@ test "a schedule reads back if a name in the setup ends with a line break" with 
     expect run_command("trim setup.json trimmed.csv --csv") == CommandResult { stdout: trimmed }
   })
 }
+
+fn not_covered(line: Str, teen: Str, date: Str, missing: Str) -> CommandResult {
+  needed = "the school's calendar has to cover {missing}, its week and the day after it"
+  refusal("{line}: {teen}'s shift on {date} can't be checked: {needed}")
+}
+
+test "a mistyped year stops every command, which names its row" with scenarios {
+  date = each("2026-01-11", "2028-01-12")
+  rows = ["2027-01-11", date, "2027-01-13"].map(day => "Maya,Cafe,{day},15:30,18:30\n")
+  expected = not_covered("a.csv: line 3", "Maya", date, date)
+  expect_for_file(each(shift_commands.reversed()), header + rows.join(""), expected)
+}
