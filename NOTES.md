@@ -12,7 +12,8 @@ None.
    no more than it has to.
 5. A minute of a shift is marked with each limit that it breaks, and no other.
 6. Taking on the extra work that a day is said to hold breaks no limit, and the day holds no more.
-7. A date that the school's calendar doesn't cover is never taken for a day off.
+7. A date that the school's calendar doesn't cover is never taken for a day off, and a shift on such
+   a date is never ignored for a teenager who is reported on.
 8. Every line of a shift file, but for the headings and blank rows, is one shift of the teenager
    that it names, or the command stops. A row is blank if all its cells are.
 9. No date that staff write in a calendar is ignored for lying outside what it covers.
@@ -54,6 +55,7 @@ None.
   ends when it starts, stops the command, and so does a date that a calendar doesn't cover.
 - A shift whose start is written past 24:00 is shown under the next date, and a plan takes that for
   the date on which it starts. It stops the command if its end, even on that next date, is earlier.
+  If the calendar doesn't cover it, the message gives the date as the row has it.
 - A line break is LF, CR, a vertical tab, a form feed, U+0085, U+2028 or U+2029. One in a quoted cell
   stops the command even if the row is otherwise blank. If a name in the setup has one, `--csv` writes
   a space.

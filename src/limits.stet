@@ -65,6 +65,15 @@ fn last_night_ends(law: Law, born: Date, date: Date, is_school_day: Bool) -> Clo
   ClockTime { minutes: 0 }
 }
 
+// Whether the calendar says enough about a date for its limits to be worked out.
+pub spec fn is_known(law: Law, teen: Teen, date: Date) -> Bool {
+  teen.school.covers.has(date)
+    and date.plus_days(1) is some(tomorrow)
+    and teen.school.covers.has(tomorrow)
+    and calendar.week_of(date, law.week_starts_on) is some(week)
+    and teen.school.has_school_in(week) is not none
+}
+
 pub fn limits_on(law: Law, teen: Teen, date: Date) -> DayLimits fails NotCovered {
   claim if succeeds {
     result.date == date and result.week.contains(clock.whole_day(date))
@@ -73,12 +82,7 @@ pub fn limits_on(law: Law, teen: Teen, date: Date) -> DayLimits fails NotCovered
   claim if succeeds { result.week.minutes() == 7 * minutes_per_day }
 
   // A date is answered whenever the calendar says enough about it.
-  claim succeeds
-    == (teen.school.covers.has(date)
-      and date.plus_days(1) is some(tomorrow)
-      and teen.school.covers.has(tomorrow)
-      and calendar.week_of(date, law.week_starts_on) is some(week)
-      and teen.school.has_school_in(week) is not none)
+  claim succeeds == is_known(law, teen, date)
 
   // Nothing is guessed about a date that the calendar doesn't cover.
   claim if succeeds { teen.school.is_school_day(date) == result.is_school_day }

@@ -75,7 +75,9 @@ spec fn rows_read() -> [timesheet.Row] {
   read_text.calls.flat_map(call => if call.result is some(text) { rows_in(text) } else { [] })
 }
 
-fn read_sheets(staff: Roster, files: [cli.File]) -> List<Timesheet> fails BadInput {
+// `members` are the teenagers to report on, whose calendars have to cover their shifts.
+fn read_sheets(staff: Roster, members: [Size], files: [cli.File]) -> List<Timesheet>
+    fails BadInput {
   // Each file is read once, and the timesheets have all their rows and nothing else.
   claim before read_text(file) { files.get(read_text.calls.size) == file }
   claim if succeeds { read_text.calls.size == files.size }
@@ -91,13 +93,14 @@ fn read_sheets(staff: Roster, files: [cli.File]) -> List<Timesheet> fails BadInp
     spec before = sheets
     spec earlier = rows_read()
     text = read_text(file)
-    timesheet.add_csv(edit sheets, staff, text) catch e {
+    timesheet.add_csv(edit sheets, staff, "{file}", text) catch e {
       fail BadInput { message: "{file}: {e.message}" }
     }
 
     proof timesheet.gains_add_up(blank, before, sheets, staff, earlier, rows_in(text))
   }
 
+  for member in members { sheets[member].refuse_uncovered(staff, member) }
   sheets
 }
 
@@ -166,7 +169,7 @@ fn run(options: Options) -> Answer fails BadInput {
     :check(setup, files, check) => {
       staff = read_roster(setup)
       members = chosen(staff, options.teen)
-      sheets = read_sheets(staff, files)
+      sheets = read_sheets(staff, members, files)
       employer = chosen_employer(sheets, check.employer)
       output = report.violations_table(staff, members, sheets, employer)
         else return Answer { output: "No violations.\n" }
@@ -175,7 +178,7 @@ fn run(options: Options) -> Answer fails BadInput {
     :trim(setup, files, trim) => {
       staff = read_roster(setup)
       members = chosen(staff, options.teen)
-      sheets = read_sheets(staff, files)
+      sheets = read_sheets(staff, members, files)
       employer = chosen_employer(sheets, trim.employer)
       if trim.csv {
         return Answer {
@@ -196,13 +199,18 @@ fn run(options: Options) -> Answer fails BadInput {
     :plan(setup, files, planning) => {
       staff = read_roster(setup)
       members = chosen(staff, options.teen)
-      answer_plan(staff, members, read_sheets(staff, files), planning)
+      answer_plan(staff, members, read_sheets(staff, members, files), planning)
     }
     :room(setup, files, period) => {
       staff = read_roster(setup)
       members = chosen(staff, options.teen)
       Answer {
-        output: report.room_table(staff, members, read_sheets(staff, files), period.dates()),
+        output: report.room_table(
+          staff,
+          members,
+          read_sheets(staff, members, files),
+          period.dates(),
+        ),
       }
     }
   }

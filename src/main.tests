@@ -81,9 +81,8 @@ test "check refuses shifts that it can't judge" with scenarios {
     expect run_command("check setup.json odd.csv")
       == refusal(`odd.csv: line 4: no teenager is named "Omer"`)
     write_file("odd.csv", bakery.replace("2027-01-15", "2027-09-15"))
-    expect run_command("check setup.json odd.csv") == refusal(
-      "Omar: the school's calendar has to cover 2027-09-15, its week and the day after it"
-    )
+    expect run_command("check setup.json odd.csv")
+      == not_covered("odd.csv: line 4", "Omar", "2027-09-15")
     expect run_command("check setup.json").exit_code == 2
   })
 }
@@ -925,14 +924,11 @@ test "a blank --employer chooses the rows with no employer, and not every row" w
 }
 
 test "a mistake in another employer's row is still refused" with scenarios {
-  (row, message) = each(
-    ("Lee,Cinema,2027-01-14,16:00,17:00", `b.csv: line 5: no teenager is named "Lee"`),
-    (
-      "Leo,Cinema,2026-01-14,16:00,17:00",
-      "Leo: the school's calendar has to cover 2026-01-14, its week and the day after it",
-    ),
+  (row, expected) = each(
+    ("Lee,Cinema,2027-01-14,16:00,17:00", refusal(`b.csv: line 5: no teenager is named "Lee"`)),
+    ("Leo,Cinema,2026-01-14,16:00,17:00", not_covered("b.csv: line 5", "Leo", "2026-01-14")),
   )
-  expect_answer("{each(employer_commands)} --employer Pool", refusal(message), row)
+  expect_answer("{each(employer_commands)} --employer Pool", expected, row)
 }
 
 test "--employer is in the help, and can't be given twice" with scenarios {
@@ -1062,16 +1058,24 @@ test "a schedule reads back if a name in the setup ends with a line break" with 
   })
 }
 
-fn not_covered(line: Str, teen: Str, date: Str, missing: Str) -> CommandResult {
-  needed = "the school's calendar has to cover {missing}, its week and the day after it"
+fn not_covered(line: Str, teen: Str, date: Str) -> CommandResult {
+  needed = "the school's calendar has to cover {date}, its week and the day after it"
   refusal("{line}: {teen}'s shift on {date} can't be checked: {needed}")
 }
 
 test "a mistyped year stops every command, which names its row" with scenarios {
   date = each("2026-01-11", "2028-01-12")
   rows = ["2027-01-11", date, "2027-01-13"].map(day => "Maya,Cafe,{day},15:30,18:30\n")
-  expected = not_covered("a.csv: line 3", "Maya", date, date)
+  expected = not_covered("a.csv: line 3", "Maya", date)
   expect_for_file(each(shift_commands.reversed()), header + rows.join(""), expected)
+}
+
+test "room doesn't offer the hours of a shift that has last year's date" with scenarios {
+  expect_for_file(
+    "room --from 2027-01-11 --to 2027-01-11",
+    "{header}Maya,Cafe,2026-01-11,15:30,18:30\n",
+    not_covered("a.csv: line 2", "Maya", "2026-01-11"),
+  )
 }
 
 // Northgate's calendar runs from a Saturday to a Saturday in the summer, so it can't say whether

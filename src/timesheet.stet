@@ -7,6 +7,8 @@ import unicode
 import ./calendar { Dates }
 import ./clock { ClockTime, Span, minutes_per_day }
 import ./copies
+import ./law { Law }
+import ./limits { Teen }
 import ./plan { Plan, Shortest }
 import ./roster { BadInput, Member, Roster }
 import ./rulebook { Violation }
@@ -49,12 +51,17 @@ fn Row.span(self) -> Span fails BadInput {
   Span { start, end }
 }
 
-// One teenager's shifts. A shift's id is its position, here and in `employers`.
+// Where staff can find a shift's row, and the date that's written there.
+data Source { file: Frozen<Text>, line: Size, date: Date }
+
+// One teenager's shifts. A shift's id is its position in each of these lists.
 pub type Timesheet {
   pub readonly shifts: List<Shift> = [],
   pub readonly employers: List<Text> = [],
+  sources: List<Source> = [],
 }
   claim @employers.size == @shifts.size and every i, shift in @shifts { shift.id == i }
+  claim @sources.size == @shifts.size
   claim every shift in @shifts {
     clock.first_midnight <= shift.span.start and shift.span.end <= clock.last_midnight
   }
@@ -76,6 +83,37 @@ pub fn Timesheet.dates(self) -> Dates? {
 
 // Returns the date on which a shift starts.
 pub fn Timesheet.date_of(self, id: Size) -> Date { clock.date_of(@shifts[id].span.start) }
+
+fn Timesheet.mistake_in(self, id: Size, message: Str) -> BadInput {
+  source = @sources[id]
+  BadInput { message: "{source.file.value}: line {source.line}: {message}" }
+}
+
+// Whether the limits are known for every date on which there's work.
+pub spec fn Timesheet.is_covered(self, local: Law, teen: Teen) -> Bool {
+  every shift in @shifts {
+    every date: Date {
+      if shift.span.overlaps(clock.whole_day(date)) { limits.is_known(local, teen, date) }
+    }
+  }
+}
+
+// A shift that the calendar doesn't cover most likely has a mistyped year, so its minutes would be
+// missing from the day on which it's really worked.
+pub fn Timesheet.refuse_uncovered(self, staff: Roster, member: Size) fails BadInput {
+  require member < staff.members.size
+  claim succeeds == @is_covered(staff.law, staff.members[member].teen)
+
+  dates = @dates() else return
+  who = staff.members[member]
+  for date in [dates.first, dates.last] {
+    _ = limits.limits_on(staff.law, who.teen, date) catch e {
+      id = @shifts.find_where(shift => shift.span.overlaps(clock.whole_day(date)))
+        else panic("there's work on the first date and on the last")
+      fail @mistake_in(id, "{who.name}'s shift on {@sources[id].date} can't be checked: {e}")
+    }
+  }
+}
 
 // An employer that some row has. Employers match as names do.
 pub type Employer { key: Text }
@@ -221,7 +259,8 @@ pub spec fn have_gained(
 
 // Adds a file's rows to the timesheets. A row for an unknown name is refused, since skipping it
 // would leave its minutes out.
-pub fn add_csv(edit sheets: List<Timesheet>, staff: Roster, text: Str) fails BadInput {
+pub fn add_csv(edit sheets: List<Timesheet>, staff: Roster, file_name: Str, text: Str)
+    fails BadInput {
   require sheets.size == staff.members.size
   claim if succeeds {
     rows_in(text).size + blank_count(text, row_count(text)) == row_count(text)
@@ -230,6 +269,7 @@ pub fn add_csv(edit sheets: List<Timesheet>, staff: Roster, text: Str) fails Bad
   claim if succeeds { have_gained(sheets, old sheets, staff, rows_in(text)) }
 
   refuse_line_breaks(text)
+  file = Frozen.of("{file_name}")
   {
     var reader = open(text)
     spec var count = 0
@@ -244,7 +284,11 @@ pub fn add_csv(edit sheets: List<Timesheet>, staff: Roster, text: Str) fails Bad
       if not reader.row.all(cell => cell.is_blank()) {
         row = current_row(reader)
         spec before = sheets
-        add_row(edit sheets, staff, row) catch e {
+        add_row(edit sheets, staff, row, Source {
+          file,
+          line: reader.line,
+          date: row.date,
+        }) catch e {
           fail BadInput { message: "line {reader.line}: {e.message}" }
         }
 
@@ -319,7 +363,8 @@ pub spec fn row_count(text: Str) -> Int {
 // Those of them that aren't blank, each as `current_row` decodes it.
 pub spec fn rows_in(text: Str) -> [Row] { first_rows(text, row_count(text)) }
 
-fn add_row(edit sheets: List<Timesheet>, staff: Roster, row: Row) fails BadInput {
+fn add_row(edit sheets: List<Timesheet>, staff: Roster, row: Row, take source: Source)
+    fails BadInput {
   require sheets.size == staff.members.size
   claim if succeeds { have_gained(sheets, old sheets, staff, [row]) }
 
@@ -327,6 +372,7 @@ fn add_row(edit sheets: List<Timesheet>, staff: Roster, row: Row) fails BadInput
   edit sheet = sheets[staff.find(row.teen)]
   sheet.shifts.push(Shift { id: sheet.shifts.size, span })
   sheet.employers.push(row.employer)
+  sheet.sources.push(source)
 }
 
 // Writes what each member keeps of their shifts, in the form that `add_csv` reads.
