@@ -1138,3 +1138,16 @@ test "a command stops exactly when a shift can't be checked, and names such a ro
     }
   })
 }
+
+fn same_text(first: Str, second: Str) -> CommandResult {
+  refusal("{first} and {second} have exactly the same text: give just one of them")
+}
+
+test "a file that's named twice stops every command" with scenarios {
+  text = "{header}Maya,Cafe,2027-01-11,15:00,17:00\n"
+  with_example(() => {
+    write_file("a.csv", text)
+    expect run_command("{each(shift_commands)} setup.json a.csv ./a.csv")
+      == same_text("a.csv", "./a.csv")
+  })
+}
