@@ -1151,3 +1151,46 @@ test "a file that's named twice stops every command" with scenarios {
       == same_text("a.csv", "./a.csv")
   })
 }
+
+// The first three have no shifts. The rest differ, though most have the same shift.
+const file_texts: List<Text> = [
+  "{header}",
+  "{header},,,,\n",
+  "{header}\n",
+  "{header}Maya,Cafe,2027-01-11,15:00,17:00\n",
+  "{header}Maya,Cafe,2027-01-11,15:00,17:00",
+  "{header}Maya,Cafe,2027-01-11,15:00,17:00\r\n",
+  "{header}Maya,Cafe,2027-01-11,15:00,17:00\nOmar,Cafe,2027-01-11,15:00,17:00\n",
+]
+
+type FileText = Int where 0 <= it < 7
+type FileNumber = Int where 0 <= it < 3
+type FileCount = Int where 2 <= it <= 4
+
+test "a command stops exactly when two of its files have the same text, with a shift in it" (
+  texts: [FileText; 3],
+  given: [FileNumber; 4],
+  count: FileCount,
+  is_for_omar: Bool,
+) with scenarios {
+  var paths = List<Text>(), refusals = List<CommandResult>()
+  for at, number in given[..count] {
+    path = "./".repeat(at) + "{number}.csv"
+    for earlier, other in paths {
+      if texts[given[earlier]] == texts[number] and file_texts[texts[number]].contains("Maya") {
+        refusals.push(same_text(other, path))
+      }
+    }
+
+    paths.push(path)
+  }
+
+  with_example(() => {
+    for number, text in texts { write_file("{number}.csv", file_texts[text]) }
+    inputs = "setup.json {paths.join(" ")}" + if is_for_omar { " --teen Omar" } else { "" }
+    for command in shift_commands {
+      answer = run_command("{command} {inputs}")
+      expect if refusals.is_empty() { answer.stderr == "" } else { refusals.has(answer) }
+    }
+  })
+}
