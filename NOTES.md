@@ -44,8 +44,9 @@ None.
   than was marked.
 - A curfew after midnight belongs to the evening before, and goes by the teenager's age on that date.
   If it's as late as the next morning's earliest start, as 25:00 is with 00:30, it bans nothing.
-- Only `plan` and `trim`'s table tell a copy from a shift. `check` marks it as an overlap. A file
-  that's named twice makes a copy of each of its rows.
+- Only `plan` and `trim`'s table tell a copy from a shift. `check` marks it as an overlap.
+- Two files with the same text stop the command even if `--teen` or `--employer` leaves out all their
+  shifts. Files that differ by as little as a line ending aren't the same.
 - In a plan, a day's or a week's limit is broken by the shift whose turn takes it over, even if that
   isn't the latest one. Minutes that it shares with other work add nothing, so they only break the
   limit where `check` would mark them for it.

@@ -85,7 +85,7 @@ fn read_sheets(staff: Roster, members: [Size], files: [cli.File]) -> List<Timesh
     have_gained(result, timesheet.blank_sheets(staff), staff, rows_read())
   }
 
-  var sheets = timesheet.blank_sheets(staff)
+  var sheets = timesheet.blank_sheets(staff), file_with = Map<Text, Text>()
   spec blank = sheets
   for file in files {
     invariant have_gained(sheets, blank, staff, rows_read())
@@ -93,11 +93,20 @@ fn read_sheets(staff: Roster, members: [Size], files: [cli.File]) -> List<Timesh
     spec before = sheets
     spec earlier = rows_read()
     text = read_text(file)
-    timesheet.add_csv(edit sheets, staff, "{file}", text) catch e {
+    if file_with.get(text) is some(first) {
+      fail BadInput {
+        message: "{first} and {file} have exactly the same text: give just one of them",
+      }
+    }
+
+    added = timesheet.add_csv(edit sheets, staff, "{file}", text) catch e {
       fail BadInput { message: "{file}: {e.message}" }
     }
 
     proof timesheet.gains_add_up(blank, before, sheets, staff, earlier, rows_in(text))
+
+    // If these shifts came again, staff would be told to delete what may be their only rows.
+    if added > 0 { file_with[text] = "{file}" }
   }
 
   for member in members { sheets[member].refuse_uncovered(staff, member) }

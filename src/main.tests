@@ -364,7 +364,9 @@ fn Listing.row(self) -> Text {
 
 fn trim_rows(first_file: [Listing], second_file: [Listing]) -> List<List<Text>> {
   write_file("a.csv", header + first_file.map(listing => listing.row()).join(""))
-  write_file("b.csv", header + second_file.map(listing => listing.row()).join(""))
+
+  // The empty line makes the files differ, even if they have the same rows.
+  write_file("b.csv", header + "\n" + second_file.map(listing => listing.row()).join(""))
   table_rows(run_command("trim setup.json a.csv b.csv").stdout)
 }
 

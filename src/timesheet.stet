@@ -257,9 +257,9 @@ pub spec fn have_gained(
     }
 }
 
-// Adds a file's rows to the timesheets. A row for an unknown name is refused, since skipping it
-// would leave its minutes out.
-pub fn add_csv(edit sheets: List<Timesheet>, staff: Roster, file_name: Str, text: Str)
+// Adds a file's rows to the timesheets, and returns how many there were. A row for an unknown name
+// is refused, since skipping it would leave its minutes out.
+pub fn add_csv(edit sheets: List<Timesheet>, staff: Roster, file_name: Str, text: Str) -> Int
     fails BadInput {
   require sheets.size == staff.members.size
   claim if succeeds {
@@ -267,15 +267,17 @@ pub fn add_csv(edit sheets: List<Timesheet>, staff: Roster, file_name: Str, text
   }
 
   claim if succeeds { have_gained(sheets, old sheets, staff, rows_in(text)) }
+  claim if succeeds { result == rows_in(text).size }
 
   refuse_line_breaks(text)
   file = Frozen.of("{file_name}")
   {
-    var reader = open(text)
+    var reader = open(text), added = 0
     spec var count = 0
     while reader.next() {
       invariant count >= 0 and identical(reader_after(text, count), some(reader))
       invariant first_rows(text, count).size + blank_count(text, count) == count
+      invariant added == first_rows(text, count).size
       invariant count + csv.table_of(reader.remaining(), ',').size == row_count(text)
       invariant reader.separator_byte() == ',' and not reader.is_exact()
       invariant have_gained(sheets, old sheets, staff, first_rows(text, count))
@@ -292,12 +294,15 @@ pub fn add_csv(edit sheets: List<Timesheet>, staff: Roster, file_name: Str, text
           fail BadInput { message: "line {reader.line}: {e.message}" }
         }
 
+        added += 1
         proof gains_add_up(old sheets, before, sheets, staff, first_rows(text, count), [row])
         prove first_rows(text, count + 1) == first_rows(text, count) + [row]
       }
 
       spec count += 1
     }
+
+    added
   } catch e {
     fail match e {
       BadInput(mistake) => mistake

@@ -6,7 +6,7 @@ const header = "teen,employer,date,start,end\n"
 fn read(files: [Text]) -> List<Timesheet> {
   staff = Roster.parse(setup)
   var sheets = blank_sheets(staff)
-  for text in files { add_csv(edit sheets, staff, "a.csv", text) }
+  for text in files { _ = add_csv(edit sheets, staff, "a.csv", text) }
   sheets
 }
 
