@@ -1196,3 +1196,23 @@ test "a command stops exactly when two of its files have the same text, with a s
     }
   })
 }
+
+test "an employer's list has its rows with a curly apostrophe or a doubled space" with scenarios {
+  text = """
+    teen,employer,date,start,end
+    Maya,Joe's Cafe,2027-01-09,10:00,11:00
+    Maya,Joe’s Cafe,2027-01-11,15:00,21:00
+    Leo,Joe's  Cafe,2027-01-12,16:00,21:00
+    Leo,Pool,2027-01-13,16:00,21:00
+    """
+  expect_for_file(`check --employer "Joe's Cafe"`, text, CommandResult {
+    exit_code: 1,
+    stdout: """
+      Teen  Employer     Date            Shift        Part         Why
+      Maya  Joe’s Cafe   Mon 2027-01-11  15:00-21:00  18:00-21:00  over 3:00 in the day
+      Maya  Joe’s Cafe   Mon 2027-01-11  15:00-21:00  19:00-21:00  after the 19:00 curfew
+      Leo   Joe's  Cafe  Tue 2027-01-12  16:00-21:00  20:00-21:00  over 4:00 in the day
+
+      """,
+  })
+}
