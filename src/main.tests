@@ -1216,3 +1216,42 @@ test "an employer's list has its rows with a curly apostrophe or a doubled space
       """,
   })
 }
+
+// Those in a row are the same in a name, and no two rows are.
+const apostrophes: [[Str; 3]; 3] = [["'", "‘", "’"], ["", "", ""], ["´", "´", "´"]]
+const gaps: [[Str; 3]; 3] = [[" ", "   ", "\u{a0} "], ["", "", ""], ["-", "-", "-"]]
+
+type OneOfThree = Int where 0 <= it < 3
+data Spelling { apostrophe: OneOfThree, gap: OneOfThree, is_upper: Bool }
+
+// `kind` chooses the rows, and so the name. The spelling chooses how it's typed.
+fn Spelling.of(self, kind: (Int, Int)) -> Text {
+  (mark, gap) = (apostrophes[kind.0][@apostrophe], gaps[kind.1][@gap])
+  name = "O{mark}Neil{mark}s{gap}Cafe{gap}2"
+  if @is_upper { name.upper_ascii() } else { name }
+}
+
+test "names match alike in --teen, --employer, the setup, a row and a copy" (
+  one: Spelling,
+  other: Spelling,
+) with scenarios {
+  kind = each((0, 0), (1, 0), (2, 0), (0, 1), (0, 2))
+  (first, second, is_same) = (one.of((0, 0)), other.of(kind), kind == (0, 0))
+  with_example(() => {
+    shift = "2027-01-11,16:00,17:00"
+    write_file("setup.json", two_ages.replace("Maya", first))
+    write_file("a.csv", "{header}Leo,{first},{shift}\nLeo,{second},{shift}\n")
+    for command in ["trim", "plan --from 2027-01-11"] {
+      listed = run_command("{command} setup.json a.csv --employer \"{first}\"").stdout
+      expect listed.contains("Leo   {second}  Mon") == is_same
+      whole = run_command("{command} setup.json a.csv").stdout
+      expect whole.contains(if is_same { "delete this copy" } else { "drop the shift" })
+    }
+
+    expect (run_command("check setup.json a.csv --teen \"{second}\"").exit_code == 0) == is_same
+    write_file("b.csv", "{header}{second},Pool,{shift}\n")
+    expect (run_command("check setup.json b.csv").exit_code == 0) == is_same
+    write_file("setup.json", two_ages.replace("Maya", first).replace("Leo", second))
+    expect run_command("check setup.json b.csv").stderr.contains("two teenagers") == is_same
+  })
+}
