@@ -52,8 +52,9 @@ None.
   limit where `check` would mark them for it.
 - A plan keeps nothing more in a day or a week that the worked shifts have already taken over its
   limit.
-- Names match whatever their case or the spaces around them. A shift for an unknown name, or one that
-  ends when it starts, stops the command, and so does a date that a calendar doesn't cover.
+- In a name, a tab, a no-break space and any other white space count as spaces. A setup is refused if
+  two teenagers' names match.
+- A shift for an unknown name, or one that ends when it starts, stops the command.
 - A shift whose start is written past 24:00 is shown under the next date, and a plan takes that for
   the date on which it starts. It stops the command if its end, even on that next date, is earlier.
   If the calendar doesn't cover it, the message gives the date as the row has it.

@@ -1,6 +1,6 @@
 // Tells a shift that was listed twice from one that only overlaps another.
-import unicode
 import ./clock { Span }
+import ./names
 import ./timeline { Shift }
 
 // Returns whether each shift is a copy of an earlier one. Employers match as names do.
@@ -10,19 +10,17 @@ pub fn find(shifts: [Shift], employers: [Text]) -> List<Bool> {
   claim every id, is_copy in result {
     is_copy == any earlier in 0..id {
       shifts[earlier].span == shifts[id].span
-        and unicode.name_key(employers[earlier]) == unicode.name_key(employers[id])
+        and names.key(employers[earlier]) == names.key(employers[id])
     }
   }
 
   var seen = Set<(Span, Text)>(), copies = List<Bool>()
   for id, shift in shifts {
     invariant every key in seen {
-      any earlier in 0..id {
-        key == (shifts[earlier].span, unicode.name_key(employers[earlier]))
-      }
+      any earlier in 0..id { key == (shifts[earlier].span, names.key(employers[earlier])) }
     }
 
-    copies.push(not seen.add((shift.span, unicode.name_key(employers[id]))))
+    copies.push(not seen.add((shift.span, names.key(employers[id]))))
   }
 
   copies

@@ -3,8 +3,8 @@ import cli
 import io
 import system
 import time { Date }
-import unicode
 import ./calendar { Dates }
+import ./names
 import ./plan { Plan, Shortest }
 import ./report
 import ./roster { BadInput, Roster }
@@ -159,7 +159,7 @@ spec fn Command.may_show(self, written: Str) -> Bool {
     :limits(_, _) | :room(_, _, _) => none
   }
 
-  if asked is some(name) { unicode.name_key(written) == unicode.name_key(name) } else { true }
+  if asked is some(name) { names.key(written) == names.key(name) } else { true }
 }
 
 fn run(options: Options) -> Answer fails BadInput {

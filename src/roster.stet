@@ -5,6 +5,7 @@ import unicode
 import ./calendar { Calendar, Dates }
 import ./law { Law, age_on, has_turned }
 import ./limits { Teen }
+import ./names
 import ./rulebook { Rulebook }
 
 // A mistake in what staff supplied, in words for them.
@@ -22,11 +23,9 @@ Setup is Json
 
 pub data Member { name: Text, teen: Teen }
 
-pub spec fn Member.is_named(self, name: Str) -> Bool {
-  unicode.name_key(@name) == unicode.name_key(name)
-}
+pub spec fn Member.is_named(self, name: Str) -> Bool { names.key(@name) == names.key(name) }
 
-// Names are matched whatever their case, so that no employer's spelling starts a second total.
+// Names are matched by their keys, so that no employer's spelling starts a second total.
 pub type Roster {
   pub readonly law: Law,
   pub readonly members: List<Member>,
@@ -38,10 +37,8 @@ pub type Roster {
   }
 
 spec fn indexes(by_name: Map<Text, Size>, members: [Member]) -> Bool {
-  (every i, member in members { by_name.get(unicode.name_key(member.name)) == i })
-    and every key, i in by_name {
-      i < members.size and unicode.name_key(members[i].name) == key
-    }
+  (every i, member in members { by_name.get(names.key(member.name)) == i })
+    and every key, i in by_name { i < members.size and names.key(members[i].name) == key }
 }
 
 // An unknown field is refused, since a misspelled one would leave a limit or a holiday out.
@@ -61,10 +58,10 @@ fn explain(mistake: json.Error, text: Str) -> Text {
   fields = doc.root().as_object() else return message
   listed = fields.first_where(field => field.name == "schools") else return message
   schools = listed.value.as_object() else return message
-  var names = Set<Text>()
+  var seen = Set<Text>()
   for school in schools {
     named = message.replace_first("schools.*", "schools.{school.name}")
-    if not names.add(school.name) { return named }
+    if not seen.add(school.name) { return named }
     _ = school.value.decode_strict<Calendar>() catch _ { return named }
   }
 
@@ -113,7 +110,7 @@ fn Roster.from_setup(setup: Setup) -> Roster fails BadInput {
       fail BadInput { message: "{who} {when}, and has to be under {too_old}" }
     }
 
-    key = unicode.name_key(entry.name)
+    key = names.key(entry.name)
     if by_name.has(key) {
       fail BadInput { message: "two teenagers are named {entry.name}" }
     }
@@ -133,8 +130,7 @@ pub fn Roster.find(self, name: Str) -> Size fails BadInput {
       and every i, member in @members { member.is_named(name) == (i == result) }
   }
 
-  @by_name.get(unicode.name_key(name))
-    else fail BadInput { message: "no teenager is named \"{name}\"" }
+  @by_name.get(names.key(name)) else fail BadInput { message: "no teenager is named \"{name}\"" }
 }
 
 pub fn Roster.rulebook(self, member: Size, dates: Dates) -> Rulebook fails BadInput {

@@ -9,6 +9,7 @@ import ./clock { ClockTime, Span, minutes_per_day }
 import ./copies
 import ./law { Law }
 import ./limits { Teen }
+import ./names
 import ./plan { Plan, Shortest }
 import ./roster { BadInput, Member, Roster }
 import ./rulebook { Violation }
@@ -120,19 +121,19 @@ pub type Employer { key: Text }
 
 // Whether a row whose employer is written this way belongs in the list.
 pub spec fn may_show(employer: Employer?, written: Str) -> Bool {
-  if employer is some(only) { only.key == unicode.name_key(written) }
+  if employer is some(only) { only.key == names.key(written) }
 }
 
 // A name that no row has is refused, since an empty list would look like a clean record.
 pub fn find_employer(sheets: [Timesheet], name: Str) -> Employer fails BadInput {
   claim succeeds == any sheet in sheets {
-    any written in sheet.employers { unicode.name_key(written) == unicode.name_key(name) }
+    any written in sheet.employers { names.key(written) == names.key(name) }
   }
 
-  claim if succeeds { result.key == unicode.name_key(name) }
+  claim if succeeds { result.key == names.key(name) }
 
-  key = unicode.name_key(name)
-  if not sheets.any(sheet => sheet.employers.any(written => unicode.name_key(written) == key)) {
+  key = names.key(name)
+  if not sheets.any(sheet => sheet.employers.any(written => names.key(written) == key)) {
     fail BadInput { message: "no row has the employer \"{name}\"" }
   }
 
@@ -142,7 +143,7 @@ pub fn find_employer(sheets: [Timesheet], name: Str) -> Employer fails BadInput 
 // Whether a shift belongs in this employer's list. With none, the list is for them all. Only ask
 // this of an answer, since every employer's shifts have to count toward the limits.
 pub fn Timesheet.is_for(self, id: Size, employer: Employer?) -> Bool {
-  if employer is some(only) { unicode.name_key(@employers[id]) == only.key } else { true }
+  if employer is some(only) { names.key(@employers[id]) == only.key } else { true }
 }
 
 pub fn Timesheet.check(self, staff: Roster, member: Size) -> List<Violation> fails BadInput {

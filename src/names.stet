@@ -1,0 +1,9 @@
+// The names of teenagers and employers, as people type them.
+import unicode
+
+// Two names match if they have the same key. That ignores their case, the spaces around them, how
+// many are between their words, and whether an apostrophe is straight or curly.
+pub fn key(name: Str) -> Text {
+  straight = name.replace("‘", "'").replace("’", "'")
+  unicode.name_key(unicode.words(straight).join(" "))
+}
