@@ -1255,3 +1255,13 @@ test "names match alike in --teen, --employer, the setup, a row and a copy" (
     expect run_command("check setup.json b.csv").stderr.contains("two teenagers") == is_same
   })
 }
+
+fn no_employer(line: Str) -> CommandResult {
+  refusal("{line}: the employer has no letter or digit, so --employer can't tell whose shift it is")
+}
+
+test "a row with a blank or a ditto mark for its employer stops --employer" with scenarios {
+  employer = each("", `""""`)
+  rows = "Maya,Cafe,2027-01-09,10:00,11:00\nMaya,{employer},2027-01-11,15:00,21:00\n"
+  expect_for_file("check --employer Cafe", header + rows, no_employer("a.csv: line 3"))
+}
