@@ -1265,3 +1265,46 @@ test "a row with a blank or a ditto mark for its employer stops --employer" with
   rows = "Maya,Cafe,2027-01-09,10:00,11:00\nMaya,{employer},2027-01-11,15:00,21:00\n"
   expect_for_file("check --employer Cafe", header + rows, no_employer("a.csv: line 3"))
 }
+
+const signs: List<Str> = [
+  "",
+  " ",
+  `""""`,
+  "''",
+  "-",
+  "?",
+  "\u{3003}",
+  "”",
+  "\u{200b}",
+  "\u{301}",
+  "☕",
+]
+
+const letters_and_digits: List<Str> = ["x", "7", "é", "店", "٣"]
+
+test "--employer stops exactly when some row's employer has no letter or digit" (
+  before: u8,
+  letter: u8?,
+  is_in_first_file: Bool,
+  is_leos: Bool,
+) with scenarios {
+  var employer = "{signs[Int(before) % signs.size]}"
+  if letter is some(n) {
+    employer = employer.replace(`"`, "") + letters_and_digits[Int(n) % letters_and_digits.size]
+  }
+
+  row = "{if is_leos { "Leo" } else { "Maya" }},{employer},2027-01-14,21:00,23:00\n"
+  line = if is_in_first_file { "a.csv: line 5" } else { "b.csv: line 5" }
+  with_example(() => {
+    write_file("setup.json", two_ages)
+    write_file("a.csv", bakery_and_pool + if is_in_first_file { row } else { "" })
+    write_file("b.csv", cinema_only + if is_in_first_file { "" } else { row })
+    for command in employer_commands {
+      whole = "{command} setup.json a.csv b.csv --teen Maya"
+      expect run_command(whole).stderr == ""
+      answer = run_command("{whole} --employer Pool")
+      expect if letter is none { answer == no_employer(line) } else { answer.stderr == "" }
+      expect run_command("{whole} --employer ' '").exit_code == 2
+    }
+  })
+}
