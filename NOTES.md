@@ -22,7 +22,8 @@ None.
     least the shortest length.
 12. In a plan, a shift never loses time to one whose turn comes later.
 13. A table or a schedule for one employer never names another employer, or lists one of its shifts.
-14. An employer that no row has stops the command, and never looks like a clean record.
+14. An employer that no row has stops the command, and never looks like a clean record. Nor is a
+    list for one employer made while any row's employer has no letter or digit.
 
 ## Other rules
 - The week of a birthday has the stricter of the two weekly limits, for the whole week. Daily limits
@@ -66,6 +67,7 @@ None.
 - A teenager has one calendar. For someone who changes school, staff write one that joins the two.
 - A list for one employer gives the same reasons as the whole list. So "overlaps another shift" or
   "over 3:00 in the day" may show that a teenager has other work, though never where.
-- `--employer` with a blank name chooses the rows whose employer is blank, and never all of them.
+- With `--employer`, a row whose employer has no letter or digit stops the command even if `--teen`
+  names someone else. Letters and digits of any script count.
 - With `--employer`, a date that a calendar doesn't cover stops the command even if it's in another
   employer's shift, or the teenager doesn't work for the one that was asked for.

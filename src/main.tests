@@ -912,17 +912,19 @@ test "an employer that no row has is refused, by name" with scenarios {
   )
 }
 
-test "a blank --employer chooses the rows with no employer, and not every row" with scenarios {
-  expected = CommandResult {
+test "a row with no employer is listed with the rest, and a blank --employer can't choose it"
+    with scenarios {
+  text = "{header}Leo,,2027-01-14,21:00,23:00\n"
+  expect_for_file("check", text, CommandResult {
     exit_code: 1,
     stdout: """
       Teen  Employer  Date            Shift        Part         Why
       Leo             Thu 2027-01-14  21:00-23:00  22:00-23:00  after the 22:00 curfew
 
       """,
-  }
+  })
 
-  expect_answer("check --employer '{each("", " ")}'", expected, "Leo,,2027-01-14,21:00,23:00\n")
+  expect_for_file("check --employer '{each("", " ")}'", text, no_employer("a.csv: line 2"))
 }
 
 test "a mistake in another employer's row is still refused" with scenarios {

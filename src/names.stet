@@ -7,3 +7,8 @@ pub fn key(name: Str) -> Text {
   straight = name.replace("‘", "'").replace("’", "'")
   unicode.name_key(unicode.words(straight).join(" "))
 }
+
+// A blank or a ditto mark has neither, and so doesn't say who is meant.
+pub fn has_letter_or_digit(name: Str) -> Bool {
+  name.chars.any(c => unicode.is_letter(c) or unicode.is_digit(c))
+}
