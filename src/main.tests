@@ -1310,3 +1310,35 @@ test "--employer stops exactly when some row's employer has no letter or digit" 
     }
   })
 }
+
+test "'50s Diner keeps its apostrophe, and '15:00 is still a time" with scenarios {
+  text = "{header}Maya,'50s Diner,'2027-01-11,'15:00,'21:00\n"
+  expect_for_file(`check --employer "'50s Diner"`, text, CommandResult {
+    exit_code: 1,
+    stdout: """
+      Teen  Employer    Date            Shift        Part         Why
+      Maya  '50s Diner  Mon 2027-01-11  15:00-21:00  18:00-21:00  over 3:00 in the day
+      Maya  '50s Diner  Mon 2027-01-11  15:00-21:00  19:00-21:00  after the 19:00 curfew
+
+      """,
+  })
+
+  expect_for_file(each("trim --csv", "plan --from 2027-01-11 --csv"), text, CommandResult {
+    stdout: header + `"Maya","'50s Diner","2027-01-11","15:00","18:00"` + "\n",
+  })
+}
+
+test "the shifts of 'Ana 2 aren't counted for Ana 2, who is older" with scenarios {
+  with_example(() => {
+    write_file("setup.json", two_ages.replace("Maya", "'Ana 2").replace("Leo", "Ana 2"))
+    write_file("a.csv", "{header}'Ana 2,Cafe,2027-01-11,18:00,20:00\n")
+    expect run_command("check setup.json a.csv") == CommandResult {
+      exit_code: 1,
+      stdout: """
+        Teen    Employer  Date            Shift        Part         Why
+        'Ana 2  Cafe      Mon 2027-01-11  18:00-20:00  19:00-20:00  after the 19:00 curfew
+
+        """,
+    }
+  })
+}
