@@ -24,6 +24,7 @@ None.
 13. A table or a schedule for one employer never names another employer, or lists one of its shifts.
 14. An employer that no row has stops the command, and never looks like a clean record. Nor is a
     list for one employer made while any row's employer has no letter or digit.
+15. A schedule that `--csv` prints reads back with the same teenagers and employers.
 
 ## Other rules
 - The week of a birthday has the stricter of the two weekly limits, for the whole week. Daily limits
@@ -61,7 +62,7 @@ None.
   If the calendar doesn't cover it, the message gives the date as the row has it.
 - A line break is LF, CR, a vertical tab, a form feed, U+0085, U+2028 or U+2029. One in a quoted cell
   stops the command even if the row is otherwise blank. If a name in the setup has one, `--csv` writes
-  a space.
+  a space. It leaves off the spaces around a name that has an apostrophe.
 - A bad value, a missing field or an unknown field in a calendar is reported with its school's name.
   A file that isn't JSON at all is reported by its line and column.
 - A teenager has one calendar. For someone who changes school, staff write one that joins the two.

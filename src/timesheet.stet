@@ -5,6 +5,7 @@ import csv
 import time { Date }
 import unicode
 import ./calendar { Dates }
+import ./cells
 import ./clock { ClockTime, Span, minutes_per_day }
 import ./copies
 import ./law { Law }
@@ -371,7 +372,13 @@ fn is_line_break(c: Char) -> Bool {
 }
 
 fn current_row(reader: csv.Reader) -> Row {
-  reader.decode<Row>(csv.RecordOptions { trim_cells: true, unescape_formulas: true })
+  row = reader.decode<Row>(csv.RecordOptions { trim_cells: true, unescape_formulas: true })
+  Row { ..row, teen: name_in(reader, "teen"), employer: name_in(reader, "employer") }
+}
+
+// A ' before a date or a time is always a guard, but one before a name may be part of it.
+fn name_in(reader: csv.Reader, column: Str) -> Text {
+  cells.read_name(reader.get(column) else panic("the row was decoded, so it has this column"))
 }
 
 // How many rows the text has below its headings, by the csv package's definition of the format.
@@ -407,8 +414,7 @@ pub fn schedule_csv(
   var out = csv.Writer.for_people(',', line_ending: :lf)
   out.write_header<Row>()
   for member in members {
-    // A name in the setup may have a line break, which a cell can't.
-    teen = unicode.split_where(staff.members[member].name, is_line_break).join(" ")
+    teen = as_cell(staff.members[member].name)
     sheet = sheets[member]
     for part in kept_by(member) {
       if not sheet.is_for(part.id, employer) { continue }
@@ -416,12 +422,25 @@ pub fn schedule_csv(
     }
   }
 
-  out.take_text()
+  cells.show_apostrophes(out.take_text())
+}
+
+// A name in the setup may have a line break, which a cell can't. Spaces before it could keep the
+// writer from seeing an apostrophe that the reader, which trims them, would take for a guard.
+fn as_cell(name: Str) -> Text {
+  line = unicode.split_where(name, is_line_break).join(" ")
+  if line.has('\'') { line.trim() } else { line }
 }
 
 fn write_shift(edit out: csv.Writer, teen: Str, employer: Str, span: Span) {
   date = clock.date_of(span.start)
   start = clock.time_on(date, span.start)
   end = clock.time_on(date, span.end)
-  out.write_row([teen, employer, "{date}", "{start}", "{end}"])
+  out.write_row([
+    cells.hide_apostrophe(teen),
+    cells.hide_apostrophe(employer),
+    "{date}",
+    "{start}",
+    "{end}",
+  ])
 }

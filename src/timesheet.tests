@@ -262,3 +262,17 @@ test "a schedule has no formula, and reads back with the same teenagers and empl
     }
   }
 }
+
+test "one apostrophe is dropped before a formula's sign, and no other" {
+  (cell, name) = each(
+    ("'=Cafe", "=Cafe"),
+    ("''=Cafe", "'=Cafe"),
+    ("'-5", "-5"),
+    ("A;'@B", "A;@B"),
+    ("'50s;'+B", "'50s;+B"),
+    ("'007", "'007"),
+    ("' =Cafe", "' =Cafe"),
+    ("’=Cafe", "’=Cafe"),
+  )
+  expect read(["{header}Maya, {cell} ,2027-01-11,16:00,17:00"])[0].employers == [name]
+}
