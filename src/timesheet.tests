@@ -1,4 +1,5 @@
 import json
+import random { Rng }
 import ./samples { at, date, dates }
 
 const setup: Str = embed "../example/setup.json"
@@ -136,53 +137,33 @@ test "a row is skipped if all its cells are blank, and is otherwise counted or r
   }
 }
 
-type FreeText = plain | empty | quoted | ditto | opened | closed | two_lines
-
-fn FreeText.written(self) -> Str {
-  match self {
-    :plain => "A"
-    :empty => ""
-    :quoted => `"Star, Inc"`
-    :ditto => `"`
-    :opened => `"Joe's`
-    :closed => `Joe's"`
-    :two_lines => "\"A\nB\""
-  }
-}
-
-// A line may be written in any way that a person might, whether or not it can be read.
-data TypedLine { is_maya: Bool, employer: FreeText, times: Int where 0 <= it < 4, note: FreeText? }
-
-fn TypedLine.written(self, day: Int) -> Text {
+// Returns a line as a person might write it, whether or not it can be read.
+fn sloppy_line(edit rng: Rng, day: Int) -> Text {
   on = "2027-01-{day.zero_pad(2)}"
-  when = ["{on},16:00,17:00", "'{on},'16:00,'17:00", "{day} Jan,4pm,5pm", "{on},,"][@times]
-  note = @note.map(note => ",{note.written()}") else ""
-  "{if @is_maya { "Maya" } else { "Omar" }},{@employer.written()},{when}{note}\n"
+  times: List<Text> = ["{on},16:00,17:00", "'{on},'16:00,'17:00", "{day} Jan,4pm,5pm", "{on},,"]
+  when = times[rng.below(if rng.chance(0.2) { 4 } else { 2 })]
+  note = if rng.chance(0.2) { "" } else { ",{free_text(edit rng)}" }
+  "{["Maya", "Omar"][rng.below(2)]},{free_text(edit rng)},{when}{note}\n"
 }
 
-test "every line is one shift of the teenager that it names, or the file is refused" (
-  first: TypedLine,
-  second: TypedLine,
-  third: TypedLine?,
-) {
-  // Most drawn files are refused, so this also tries each pair of quotes on the first two lines.
-  var lines: List<TypedLine> = [first, second]
-  for edit line in lines {
-    line.employer = each(line.employer, :ditto, :opened, :closed)
+fn free_text(edit rng: Rng) -> Text {
+  if rng.chance(0.3) { typed[rng.below(4)] } else { ["A", "", "A", "\"A\nB\""][rng.below(4)] }
+}
+
+test "every line is one shift of the teenager that it names, or the file is refused" (seed: u64) {
+  var rng = random.new(seed)
+  for _ in 0..100 {
+    var text = "teen,employer,date,start,end,note\n"
+    for i in 0..rng.between(2, 4) { text.add(sloppy_line(edit rng, 11 + i)) }
+
+    sheets = read([text]) catch _ { continue }
+    expect sheets.sum(sheet => sheet.shifts.size) == text.lines().size - 1
+    for member, name in ["Maya", "Omar"] {
+      named = text.lines().filter(line => line.starts_with(name))
+      expect sheets[member].shifts.size == named.size
+      for id, line in named { expect line.contains("{sheets[member].date_of(id)}") }
+    }
   }
-
-  if third is some(line) { lines.push(line) }
-  var text = "teen,employer,date,start,end,note\n"
-  for i, line in lines { text.add(line.written(11 + i)) }
-
-  sheets = read([text]) catch _ { return }
-  for member, name in ["Maya", "Omar"] {
-    named = text.lines().filter(line => line.starts_with(name))
-    expect sheets[member].shifts.size == named.size
-    for id, line in named { expect line.contains("{sheets[member].date_of(id)}") }
-  }
-
-  expect sheets.sum(sheet => sheet.shifts.size) == text.lines().size - 1
 }
 
 test "a line break in any cell is refused, with the line on which its row starts" {
