@@ -373,6 +373,7 @@ fn is_line_break(c: Char) -> Bool {
 
 fn current_row(reader: csv.Reader) -> Row {
   row = reader.decode<Row>(csv.RecordOptions { trim_cells: true, unescape_formulas: true })
+  if not reader.row.any(cell => cell.has('\'')) { return row }
   Row { ..row, teen: name_in(reader, "teen"), employer: name_in(reader, "employer") }
 }
 
