@@ -100,9 +100,19 @@ pub fn Calendar.has_school_in(self, week: [Date]) -> Bool? {
   if week.all(date => @covers.has(date)) { false } else { none }
 }
 
+// The day number of the first date in a week. Day 0 was a Thursday.
+spec fn week_start(date: Date, starts_on: Weekday) -> Int {
+  date.day_number() - (date.day_number() + 3 - Int(starts_on)).floor_mod(7)
+}
+
 // Returns the seven dates of the week that `date` is in, or none at the very ends of Date's range.
 pub fn week_of(date: Date, starts_on: Weekday) -> List<Date>? {
+  spec start = week_start(date, starts_on)
+
   claim if 0 < date.year < 9999 { result is not none }
+  claim (result is not none)
+    == (clock.first_midnight <= start * 24 * 60 and (start + 7) * 24 * 60 <= clock.last_midnight)
+  claim if result is some(week) { week.size == 7 and week[0].day_number() == start }
   claim if result is some(week) {
     week.size == 7 and week.has(date) and falls_on(week[0], starts_on)
   }
@@ -121,4 +131,15 @@ pub proof fn weeks_are_apart(date: Date, other: Date, starts_on: Weekday) {
   claim if week_of(date, starts_on) is some(a) and week_of(other, starts_on) is some(b) {
     a == b or (a[0].day_number() - b[0].day_number()).abs() >= 7
   }
+}
+
+// A later date is never in an earlier week, so only the very first and last dates have no week.
+pub proof fn week_between(first: Date, date: Date, last: Date, starts_on: Weekday) {
+  require first.day_number() <= date.day_number() <= last.day_number()
+  claim if week_of(first, starts_on) is some(a) and week_of(last, starts_on) is some(b) {
+    week_of(date, starts_on) is some(week)
+      and a[0].day_number() <= week[0].day_number() <= b[0].day_number()
+  }
+
+  prove week_start(first, starts_on) <= week_start(date, starts_on) <= week_start(last, starts_on)
 }

@@ -204,3 +204,14 @@ pub proof fn dates_agree(law: Law, teen: Teen, date: Date, other: Date) {
 
   calendar.weeks_are_apart(date, other, law.week_starts_on)
 }
+
+// A calendar has no gaps, so only the ends of a run of dates have to be looked at.
+pub proof fn known_between(law: Law, teen: Teen, first: Date, date: Date, last: Date) {
+  require first.day_number() <= date.day_number() <= last.day_number()
+  require is_known(law, teen, first), is_known(law, teen, last)
+  claim is_known(law, teen, date)
+
+  calendar.week_between(first, date, last, law.week_starts_on)
+  calendar.weeks_are_apart(first, date, law.week_starts_on)
+  calendar.weeks_are_apart(date, last, law.week_starts_on)
+}

@@ -75,6 +75,17 @@ spec fn rows_read() -> [timesheet.Row] {
   read_text.calls.flat_map(call => if call.result is some(text) { rows_in(text) } else { [] })
 }
 
+// If two files had the same text, it held no shifts.
+spec fn no_shift_is_read_twice() -> Bool {
+  every j, later in read_text.calls {
+    every i in 0..j {
+      if later.result is some(text) and read_text.calls[i].result == text {
+        rows_in(text).is_empty()
+      }
+    }
+  }
+}
+
 // `members` are the teenagers to report on, whose calendars have to cover their shifts.
 fn read_sheets(staff: Roster, members: [Size], files: [cli.File]) -> List<Timesheet>
     fails BadInput {
@@ -85,10 +96,23 @@ fn read_sheets(staff: Roster, members: [Size], files: [cli.File]) -> List<Timesh
     have_gained(result, timesheet.blank_sheets(staff), staff, rows_read())
   }
 
+  claim if succeeds { no_shift_is_read_twice() }
+  claim if succeeds {
+    every member in members {
+      if result.get(member) is some(sheet) and staff.members.get(member) is some(who) {
+        sheet.is_covered(staff.law, who.teen)
+      }
+    }
+  }
+
   var sheets = timesheet.blank_sheets(staff), file_with = Map<Text, Text>()
   spec blank = sheets
   for file in files {
     invariant have_gained(sheets, blank, staff, rows_read())
+    invariant no_shift_is_read_twice()
+    invariant every call in read_text.calls {
+      if call.result is some(text) { rows_in(text).is_empty() or file_with.has(text) }
+    }
 
     spec before = sheets
     spec earlier = rows_read()

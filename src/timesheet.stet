@@ -115,6 +115,14 @@ pub fn Timesheet.refuse_uncovered(self, staff: Roster, member: Size) fails BadIn
       fail @mistake_in(id, "{who.name}'s shift on {@sources[id].date} can't be checked: {e}")
     }
   }
+
+  prove every date: Date {
+    if dates.first.day_number() <= date.day_number() <= dates.last.day_number() {
+      limits.is_known(staff.law, who.teen, date)
+    }
+  } by {
+    limits.known_between(staff.law, who.teen, dates.first, date, dates.last)
+  }
 }
 
 // An employer that some row has. Employers match as names do.
