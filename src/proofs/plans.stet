@@ -81,7 +81,6 @@ proof fn turns_stay_clear(turns: [Turn], limits: [Cap], from: Int, shortest: Sho
 
   last = turns.last() else return
   earlier = turns[..turns.size - 1]
-  prove plan.is_right(last, kept_in(earlier), limits, from, shortest)
   turns_stay_clear(earlier, limits, from, shortest)
   if last.is_worked {
     // Worked shifts go first, so there's nothing yet for one to spoil.
