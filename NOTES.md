@@ -62,7 +62,7 @@ None.
   If the calendar doesn't cover it, the message gives the date as the row has it.
 - A line break is LF, CR, a vertical tab, a form feed, U+0085, U+2028 or U+2029. One in a quoted cell
   stops the command even if the row is otherwise blank. If a name in the setup has one, `--csv` writes
-  a space. It leaves off the spaces around a name that has an apostrophe.
+  a space. It leaves off the spaces around a name that has `=`, `+`, `-`, `@` or a tab.
 - A bad value, a missing field or an unknown field in a calendar is reported with its school's name.
   A file that isn't JSON at all is reported by its line and column.
 - A teenager has one calendar. For someone who changes school, staff write one that joins the two.

@@ -3,7 +3,6 @@ part proofs/rows
 
 import csv
 import time { Date }
-import unicode
 import ./calendar { Dates }
 import ./cells
 import ./clock { ClockTime, Span, minutes_per_day }
@@ -367,16 +366,12 @@ fn refuse_line_breaks(text: Str) fails BadInput {
 
 // A line that's wrong in another way is left for the reader, which says how.
 fn has_broken_cell(line: Str) -> Bool {
-  has_break = line.chars.any(is_line_break)
+  has_break = line.chars.any(cells.is_line_break)
   if has_break or line.has('"') {
     _ = csv.rows(line, ',') catch e { return e.kind is :unclosed_quote }
   }
 
   has_break
-}
-
-fn is_line_break(c: Char) -> Bool {
-  c is '\n' | '\u{b}' | '\u{c}' | '\r' | '\u{85}' | '\u{2028}' | '\u{2029}'
 }
 
 fn current_row(reader: csv.Reader) -> Row {
@@ -423,7 +418,7 @@ pub fn schedule_csv(
   var out = csv.Writer.for_people(',', line_ending: :lf)
   out.write_header<Row>()
   for member in members {
-    teen = as_cell(staff.members[member].name)
+    teen = cells.from_setup(staff.members[member].name)
     sheet = sheets[member]
     for part in kept_by(member) {
       if not sheet.is_for(part.id, employer) { continue }
@@ -432,13 +427,6 @@ pub fn schedule_csv(
   }
 
   cells.show_apostrophes(out.take_text())
-}
-
-// A name in the setup may have a line break, which a cell can't. Spaces before it could keep the
-// writer from seeing an apostrophe that the reader, which trims them, would take for a guard.
-fn as_cell(name: Str) -> Text {
-  line = unicode.split_where(name, is_line_break).join(" ")
-  if line.has('\'') { line.trim() } else { line }
 }
 
 fn write_shift(edit out: csv.Writer, teen: Str, employer: Str, span: Span) {

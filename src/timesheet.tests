@@ -1,5 +1,6 @@
 import json
 import random { Rng }
+import unicode
 import ./samples { at, date, dates }
 
 const setup: Str = embed "../example/setup.json"
@@ -202,6 +203,11 @@ fn roster_with(name: Str) -> Roster {
   }
 }
 
+fn add_shift_for(edit sheets: List<Timesheet>, staff: Roster, teen: Str, employer: Str) {
+  row = Row { teen, employer, date: date("2027-01-11"), start: at("16:00"), end: at("17:00") }
+  add_row(edit sheets, staff, row, Source { file: Frozen.of("a.csv"), line: 2, date: row.date })
+}
+
 fn schedule_of(staff: Roster, sheets: [Timesheet]) -> Text {
   schedule_csv(staff, [0, 1], sheets, none, member => sheets[member].shifts)
 }
@@ -226,9 +232,8 @@ test "a schedule has no formula, and reads back with the same teenagers and empl
   employer = each("", "'") + name_of(employer_picks, plain_pieces + signs).trim()
   if teen.is_blank() { return }
   staff = roster_with(teen)
-  row = Row { teen, employer, date: date("2027-01-11"), start: at("16:00"), end: at("17:00") }
   var sheets = blank_sheets(staff), read_back = blank_sheets(staff)
-  add_row(edit sheets, staff, row, Source { file: Frozen.of("a.csv"), line: 2, date: row.date })
+  add_shift_for(edit sheets, staff, teen, employer)
 
   written = schedule_of(staff, sheets)
   _ = add_csv(edit read_back, staff, "b.csv", written)
@@ -256,4 +261,13 @@ test "one apostrophe is dropped before a formula's sign, and no other" {
     ("’=Cafe", "’=Cafe"),
   )
   expect read(["{header}Maya, {cell} ,2027-01-11,16:00,17:00"])[0].employers == [name]
+}
+
+test "spaces around a name in the setup don't change which apostrophes are guards" {
+  name = each("-, ", "A,-, ", " '=Li", ` "'=Li`, "'\t")
+  staff = roster_with(name)
+  var sheets = blank_sheets(staff), read_back = blank_sheets(staff)
+  add_shift_for(edit sheets, staff, name, "A")
+  _ = add_csv(edit read_back, staff, "b.csv", schedule_of(staff, sheets))
+  expect read_back[0].shifts == sheets[0].shifts
 }
