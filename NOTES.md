@@ -63,6 +63,8 @@ None.
 - A line break is LF, CR, a vertical tab, a form feed, U+0085, U+2028 or U+2029. One in a quoted cell
   stops the command even if the row is otherwise blank. If a name in the setup has one, `--csv` writes
   a space. It leaves off the spaces around a name that has `=`, `+`, `-`, `@` or a tab.
+- `--csv` doesn't guard a name that's written like a number, such as `-5`. One that's just a `+` or a
+  `-` and a number's punctuation, such as `+.`, has no guard either, so a `'` before it is kept.
 - A bad value, a missing field or an unknown field in a calendar is reported with its school's name.
   A file that isn't JSON at all is reported by its line and column.
 - A teenager has one calendar. For someone who changes school, staff write one that joins the two.

@@ -240,11 +240,13 @@ test "a schedule has no formula, and reads back with the same teenagers and empl
   expect read_back.map(sheet => (sheet.shifts, sheet.employers))
     == sheets.map(sheet => (sheet.shifts, sheet.employers))
 
-  // A spreadsheet may split cells at any of these. A + or a - only goes unguarded before a number.
+  // A spreadsheet may split cells at any of these. A + or a - only goes unguarded before a number,
+  // or before a number's punctuation alone.
   for cell in written.replace(`"`, "").split_in(ascii_set(",;\t\n")) {
     is_number = cell.chars.any(c => c.is_digit()) and not cell.chars.any(unicode.is_letter)
     if signs.first_where(sign => cell.starts_with(sign)) is some(sign) {
-      expect (sign == "+" or sign == "-") and is_number
+      is_only_points = cell[sign.size..].chars.all(c => c is '.' | ' ')
+      expect (sign == "+" or sign == "-") and (is_number or is_only_points)
     }
   }
 }
@@ -270,4 +272,11 @@ test "spaces around a name in the setup don't change which apostrophes are guard
   add_shift_for(edit sheets, staff, name, "A")
   _ = add_csv(edit read_back, staff, "b.csv", schedule_of(staff, sheets))
   expect read_back[0].shifts == sheets[0].shifts
+}
+
+test "a sign with only a number's punctuation after it has no guard" {
+  staff = Roster.parse(setup)
+  sheets = read(["{header}Maya,+.,2027-01-11,16:00,17:00\nMaya,'+.,2027-01-12,16:00,17:00\n"])
+  expect sheets[0].employers == ["+.", "'+."]
+  expect csv.rows(schedule_of(staff, sheets), ',')[1..].map(row => row[1]) == ["+.", "'+."]
 }
