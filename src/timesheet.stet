@@ -17,7 +17,12 @@ import ./timeline { Shift }
 
 pub data Row { teen: Text, employer: Text, date: Date, start: ClockTime, end: ClockTime }
 
-Row is csv.Csv
+const headings: List<Text> = ["teen", "employer", "date", "start", "end"]
+
+// The cells that the csv package decodes. It would take the ' in some names for a guard.
+data Times { date: Date, start: ClockTime, end: ClockTime }
+
+Times is csv.Csv
 
 // A row's shift runs from its start until the clock next shows its end.
 spec fn Row.minutes(self) -> Int {
@@ -344,7 +349,7 @@ fn open(text: Str) -> csv.Reader {
   var reader = csv.named_reader(text, ',')
   proof csv.table_splits_at_first_record(reader.names, csv.without_bom(text, true), ',')
   reader.rename_columns(name => name.trim().lower_ascii())
-  for column in csv.column_names<Row>() {
+  for column in headings {
     if not reader.names.has(column) {
       fail BadInput { message: "there's no column named {column}" }
     }
@@ -375,14 +380,12 @@ fn has_broken_cell(line: Str) -> Bool {
 }
 
 fn current_row(reader: csv.Reader) -> Row {
-  row = reader.decode<Row>(csv.RecordOptions { trim_cells: true, unescape_formulas: true })
-  if not reader.row.any(cell => cell.has('\'')) { return row }
-  Row { ..row, teen: name_in(reader, "teen"), employer: name_in(reader, "employer") }
+  Times { date, start, end } = reader.decode<Times>(cells.date_and_time_options)
+  Row { teen: name_in(reader, "teen"), employer: name_in(reader, "employer"), date, start, end }
 }
 
-// A ' before a date or a time is always a guard, but one before a name may be part of it.
 fn name_in(reader: csv.Reader, column: Str) -> Text {
-  cells.read_name(reader.get(column) else panic("the row was decoded, so it has this column"))
+  cells.read_name(reader.get(column) else panic("the reader refuses a row that lacks a cell"))
 }
 
 // How many rows the text has below its headings, by the csv package's definition of the format.
@@ -415,8 +418,7 @@ pub fn schedule_csv(
 ) -> Text fails BadInput {
   claim before write_shift(_, _, written, _) { may_show(employer, written) }
 
-  var out = csv.Writer.for_people(',', line_ending: :lf)
-  out.write_header<Row>()
+  var out = cells.Writer(headings)
   for member in members {
     teen = cells.from_setup(staff.members[member].name)
     sheet = sheets[member]
@@ -426,18 +428,12 @@ pub fn schedule_csv(
     }
   }
 
-  cells.show_apostrophes(out.take_text())
+  out.take_text()
 }
 
-fn write_shift(edit out: csv.Writer, teen: Str, employer: Str, span: Span) {
+fn write_shift(edit out: cells.Writer, teen: Str, employer: Str, span: Span) {
   date = clock.date_of(span.start)
   start = clock.time_on(date, span.start)
   end = clock.time_on(date, span.end)
-  out.write_row([
-    cells.hide_apostrophe(teen),
-    cells.hide_apostrophe(employer),
-    "{date}",
-    "{start}",
-    "{end}",
-  ])
+  out.write_row([teen, employer, "{date}", "{start}", "{end}"])
 }
