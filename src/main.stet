@@ -4,11 +4,14 @@ import io
 import system
 import time { Date }
 import ./calendar { Dates }
+import ./employers { Employer, is_listed }
 import ./names
 import ./plan { Plan, Shortest }
 import ./report
 import ./roster { BadInput, Roster }
-import ./timesheet { Employer, Timesheet, have_gained, rows_in }
+import ./schedule
+import ./shift_file { have_gained, rows_in }
+import ./timesheet { Timesheet }
 
 // Checks teenagers' shifts, across all their jobs, against limits that protect their schooling.
 // For a list to send to one employer, add --employer NAME to check, trim or plan.
@@ -71,7 +74,7 @@ fn read_roster(file: cli.File) -> Roster fails BadInput {
   Roster.parse(text) catch e { fail BadInput { message: "{file}: {e.message}" } }
 }
 
-spec fn rows_read() -> [timesheet.Row] {
+spec fn rows_read() -> [shift_file.Row] {
   read_text.calls.flat_map(call => if call.result is some(text) { rows_in(text) } else { [] })
 }
 
@@ -123,11 +126,11 @@ fn read_sheets(staff: Roster, members: [Size], files: [cli.File]) -> List<Timesh
       }
     }
 
-    added = timesheet.add_csv(edit sheets, staff, "{file}", text) catch e {
+    added = shift_file.add_csv(edit sheets, staff, "{file}", text) catch e {
       fail BadInput { message: "{file}: {e.message}" }
     }
 
-    proof timesheet.gains_add_up(blank, before, sheets, staff, earlier, rows_in(text))
+    proof shift_file.gains_add_up(blank, before, sheets, staff, earlier, rows_in(text))
 
     // If these shifts came again, staff would be told to delete what may be their only rows.
     if added > 0 { file_with[text] = "{file}" }
@@ -142,7 +145,7 @@ fn chosen(staff: Roster, name: Text?) -> List<Size> fails BadInput {
 }
 
 fn chosen_employer(sheets: [Timesheet], name: Text?) -> Employer? fails BadInput {
-  timesheet.find_employer(sheets, try name)
+  Employer.find(sheets, try name)
 }
 
 data Answer { output: Text, exit_code: u8 = 0 }
@@ -152,7 +155,7 @@ fn has_violation(found: Plan, sheet: Timesheet, employer: Employer?) -> Bool {
   claim if employer is none { result == found.has_violation() }
 
   found.turns.any(turn => {
-    turn.is_worked and not turn.why.is_empty() and sheet.is_for(turn.shift.id, employer)
+    turn.is_worked and not turn.why.is_empty() and is_listed(sheet, turn.shift.id, employer)
   })
 }
 
@@ -165,7 +168,7 @@ fn answer_plan(staff: Roster, members: [Size], sheets: [Timesheet], planning: Pl
   }
 
   output = if planning.csv {
-    timesheet.schedule_csv(staff, members, sheets, employer, member => plans[member].schedule())
+    schedule.to_csv(staff, members, sheets, employer, member => plans[member].schedule())
   } else {
     report.plans_table(staff, sheets, plans, employer) else "Nothing to change.\n"
   }
@@ -192,7 +195,7 @@ fn run(options: Options) -> Answer fails BadInput {
     if sheet.employers.get(id) is some(written) { options.command.may_show(written) }
   }
 
-  claim before timesheet.write_shift(_, _, written, _) { options.command.may_show(written) }
+  claim before schedule.write_shift(_, _, written, _) { options.command.may_show(written) }
 
   match options.command {
     :limits(setup, period) => {
@@ -215,7 +218,7 @@ fn run(options: Options) -> Answer fails BadInput {
       employer = chosen_employer(sheets, trim.employer)
       if trim.csv {
         return Answer {
-          output: timesheet.schedule_csv(
+          output: schedule.to_csv(
             staff,
             members,
             sheets,

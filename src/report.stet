@@ -4,11 +4,13 @@ import unicode
 import ./calendar { Dates }
 import ./caps { Rule }
 import ./clock { Span }
+import ./employers { Employer, is_listed, may_show }
 import ./limits { DayLimits }
 import ./plan { Plan, Turn }
 import ./roster { Roster }
+import ./suggestions
 import ./timeline { Shift }
-import ./timesheet { Employer, Timesheet }
+import ./timesheet { Timesheet }
 
 const weekday_names: [Str; 7] = ["Mon", "Tue", "Wed", "Thu", "Fri", "Sat", "Sun"]
 
@@ -75,7 +77,7 @@ fn shift_columns(name: Str, sheet: Timesheet, id: Size) -> List<Text> {
 }
 
 spec fn is_in_list(sheet: Timesheet, id: Size, employer: Employer?) -> Bool {
-  if sheet.employers.get(id) is some(written) { timesheet.may_show(employer, written) }
+  if sheet.employers.get(id) is some(written) { may_show(employer, written) }
 }
 
 // Returns none if there are no violations.
@@ -92,7 +94,7 @@ pub fn violations_table(
     sheet = sheets[member]
     for violation in sheet.check(staff, member) {
       id = violation.part.id
-      if not sheet.is_for(id, employer) { continue }
+      if not is_listed(sheet, id, employer) { continue }
       var row = shift_columns(staff.members[member].name, sheet, id)
       row.append([show_span(violation.part.span, sheet.date_of(id)), reason(violation.rule)])
       rows.push(row)
@@ -122,8 +124,8 @@ pub fn trims_table(
   var rows: List<List<Text>> = [["Teen", "Employer", "Date", "Shift", "Cut", "Suggested"]]
   for member in members {
     sheet = sheets[member]
-    for suggestion in sheet.suggestions(sheet.trim(staff, member)) {
-      if not sheet.is_for(suggestion.id, employer) { continue }
+    for suggestion in suggestions.from_trim(sheet, sheet.trim(staff, member)) {
+      if not is_listed(sheet, suggestion.id, employer) { continue }
       var row = shift_columns(staff.members[member].name, sheet, suggestion.id)
       row.push(clock.format_hours(suggestion.minutes_cut))
       advice = if suggestion.is_copy { copy_advice } else { drop_advice }
@@ -174,7 +176,7 @@ pub fn plans_table(
 
     listed.sort_by(((shift, _)) => (shift.span.start, shift.id))
     for (shift, columns) in take listed {
-      if not sheet.is_for(shift.id, employer) { continue }
+      if not is_listed(sheet, shift.id, employer) { continue }
       rows.push(shift_columns(staff.members[member].name, sheet, shift.id) + columns)
     }
   }

@@ -1,5 +1,5 @@
 // Follows the CSV reader through a file, for the proof that no row is lost.
-part of timesheet
+part of shift_file
 
 // A row that can't be decoded is left out, which is why `add_csv` also claims how many there are.
 spec fn first_rows(text: Str, count: Int) -> [Row] {
