@@ -6,9 +6,11 @@ import ./timesheet { Timesheet }
 // An employer that some row has. Employers match as names do.
 pub type Employer { key: Text }
 
+pub spec fn Employer.is_named(self, name: Str) -> Bool { @key == names.key(name) }
+
 // Whether a row whose employer is written this way belongs in the list.
 pub spec fn may_show(employer: Employer?, written: Str) -> Bool {
-  if employer is some(only) { only.key == names.key(written) }
+  if employer is some(only) { only.is_named(written) }
 }
 
 // A name that no row has is refused, since an empty list would look like a clean record. So is any
@@ -23,7 +25,7 @@ pub fn Employer.find(sheets: [Timesheet], name: Str) -> Employer fails BadInput 
   }
 
   claim succeeds == (is_found and are_all_named)
-  claim if succeeds { result.key == names.key(name) }
+  claim if succeeds { result.is_named(name) }
 
   for sheet in sheets {
     if sheet.employers.find_where(written => not names.has_letter_or_digit(written)) is some(id) {

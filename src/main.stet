@@ -4,12 +4,12 @@ import io
 import system
 import time { Date }
 import ./calendar { Dates }
-import ./employers { Employer, is_listed }
 import ./names
-import ./plan { Plan, Shortest }
+import ./plan { Shortest }
 import ./report
 import ./roster { BadInput, Roster }
 import ./schedule
+import ./scope { Worker }
 import ./shift_file { have_gained, rows_in }
 import ./timesheet { Timesheet }
 
@@ -60,6 +60,26 @@ Planning is cli.Cli {
 }
 
 fn Period.dates(self) -> Dates { Dates { first: @from, last: @to } }
+
+// Returns the setup, and the files of shifts.
+fn Command.files(self) -> (cli.File, List<cli.File>) {
+  match self {
+    :limits(setup, _) => (setup, [])
+    :check(setup, shifts, _)
+      | :trim(setup, shifts, _)
+      | :plan(setup, shifts, _)
+      | :room(setup, shifts, _) => (setup, shifts)
+  }
+}
+
+fn Command.employer(self) -> Text? {
+  match self {
+    :check(_, _, check) => check.employer
+    :trim(_, _, trim) => trim.employer
+    :plan(_, _, planning) => planning.employer
+    :limits(_, _) | :room(_, _, _) => none
+  }
+}
 
 fn read_text(file: cli.File) -> Text fails BadInput {
   claim if succeeds {
@@ -144,40 +164,36 @@ fn chosen(staff: Roster, name: Text?) -> List<Size> fails BadInput {
   if name is some(only) { [staff.find(only)] } else { List.filled_by(staff.members.size, i => i) }
 }
 
-fn chosen_employer(sheets: [Timesheet], name: Text?) -> Employer? fails BadInput {
-  Employer.find(sheets, try name)
-}
-
 data Answer { output: Text, exit_code: u8 = 0 }
 
-// Whether a worked shift in this employer's list breaks a rule.
-fn has_violation(found: Plan, sheet: Timesheet, employer: Employer?) -> Bool {
-  claim if employer is none { result == found.has_violation() }
-
-  found.turns.any(turn => {
-    turn.is_worked and not turn.why.is_empty() and is_listed(sheet, turn.shift.id, employer)
-  })
+fn answer_check(workers: [Worker]) -> Answer fails BadInput {
+  output = report.violations_table(workers) else return Answer { output: "No violations.\n" }
+  Answer { output, exit_code: 1 }
 }
 
-fn answer_plan(staff: Roster, members: [Size], sheets: [Timesheet], planning: Planning) -> Answer
-    fails BadInput {
-  employer = chosen_employer(sheets, planning.employer)
-  var plans = Map<Size, Plan>()
-  for member in members {
-    plans[member] = sheets[member].plan(staff, member, planning.from, planning.shortest)
-  }
-
-  output = if planning.csv {
-    schedule.to_csv(staff, members, sheets, employer, member => plans[member].schedule())
+fn answer_trim(workers: [Worker], trim: Trim) -> Answer fails BadInput {
+  output = if trim.csv {
+    schedule.trims_csv(workers)
   } else {
-    report.plans_table(staff, sheets, plans, employer) else "Nothing to change.\n"
+    report.trims_table(workers) else "Nothing to trim.\n"
   }
 
-  is_broken = plans.any((member, found) => has_violation(found, sheets[member], employer))
-  Answer { output, exit_code: if is_broken { 1 } else { 0 } }
+  Answer { output }
 }
 
-// Whether the command line lets a row with this employer be printed.
+fn answer_plan(workers: [Worker], planning: Planning) -> Answer fails BadInput {
+  plans = workers.map(worker => worker.plan(planning.from, planning.shortest))
+  output = if planning.csv {
+    schedule.plans_csv(workers, plans)
+  } else {
+    report.plans_table(workers, plans) else "Nothing to change.\n"
+  }
+
+  Answer { output, exit_code: if plans.any(found => found.has_violation()) { 1 } else { 0 } }
+}
+
+// Whether the command line lets a row with this employer be printed. This doesn't call
+// `Command.employer`, so that a slip there can't change the claim too.
 spec fn Command.may_show(self, written: Str) -> Bool {
   asked = match self {
     :check(_, _, check) => check.employer
@@ -191,64 +207,23 @@ spec fn Command.may_show(self, written: Str) -> Bool {
 
 fn run(options: Options) -> Answer fails BadInput {
   // No row of a table or a schedule is made from another employer's shift.
-  claim before report.shift_columns(_, sheet, id) {
-    if sheet.employers.get(id) is some(written) { options.command.may_show(written) }
+  claim before report.shift_columns(worker, id) {
+    if worker.sheet.employers.get(id) is some(written) { options.command.may_show(written) }
   }
 
   claim before schedule.write_shift(_, _, written, _) { options.command.may_show(written) }
 
+  (setup, shifts) = options.command.files()
+  staff = read_roster(setup)
+  members = chosen(staff, options.teen)
+  sheets = read_sheets(staff, members, shifts)
+  workers = scope.choose(staff, members, sheets, options.command.employer())
   match options.command {
-    :limits(setup, period) => {
-      staff = read_roster(setup)
-      Answer { output: report.limits_table(staff, chosen(staff, options.teen), period.dates()) }
-    }
-    :check(setup, files, check) => {
-      staff = read_roster(setup)
-      members = chosen(staff, options.teen)
-      sheets = read_sheets(staff, members, files)
-      employer = chosen_employer(sheets, check.employer)
-      output = report.violations_table(staff, members, sheets, employer)
-        else return Answer { output: "No violations.\n" }
-      Answer { output, exit_code: 1 }
-    }
-    :trim(setup, files, trim) => {
-      staff = read_roster(setup)
-      members = chosen(staff, options.teen)
-      sheets = read_sheets(staff, members, files)
-      employer = chosen_employer(sheets, trim.employer)
-      if trim.csv {
-        return Answer {
-          output: schedule.to_csv(
-            staff,
-            members,
-            sheets,
-            employer,
-            member => sheets[member].trim(staff, member),
-          ),
-        }
-      }
-
-      Answer {
-        output: report.trims_table(staff, members, sheets, employer) else "Nothing to trim.\n",
-      }
-    }
-    :plan(setup, files, planning) => {
-      staff = read_roster(setup)
-      members = chosen(staff, options.teen)
-      answer_plan(staff, members, read_sheets(staff, members, files), planning)
-    }
-    :room(setup, files, period) => {
-      staff = read_roster(setup)
-      members = chosen(staff, options.teen)
-      Answer {
-        output: report.room_table(
-          staff,
-          members,
-          read_sheets(staff, members, files),
-          period.dates(),
-        ),
-      }
-    }
+    :limits(_, period) => Answer { output: report.limits_table(workers, period.dates()) }
+    :check(_, _, _) => answer_check(workers)
+    :trim(_, _, trim) => answer_trim(workers, trim)
+    :plan(_, _, planning) => answer_plan(workers, planning)
+    :room(_, _, period) => Answer { output: report.room_table(workers, period.dates()) }
   }
 }
 

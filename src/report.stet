@@ -4,13 +4,10 @@ import unicode
 import ./calendar { Dates }
 import ./caps { Rule }
 import ./clock { Span }
-import ./employers { Employer, is_listed, may_show }
 import ./limits { DayLimits }
 import ./plan { Plan, Turn }
-import ./roster { Roster }
-import ./suggestions
+import ./scope { Worker }
 import ./timeline { Shift }
-import ./timesheet { Timesheet }
 
 const weekday_names: [Str; 7] = ["Mon", "Tue", "Wed", "Thu", "Fri", "Sat", "Sun"]
 
@@ -44,12 +41,11 @@ fn limit_columns(day: DayLimits) -> List<Text> {
   ["{allowed.daily}", "{weekly}", times]
 }
 
-pub fn limits_table(staff: Roster, members: [Size], dates: Dates) -> Text {
+pub fn limits_table(workers: [Worker], dates: Dates) -> Text {
   var rows: List<List<Text>> = [["Teen", "Date", "Age", "School", "Daily", "Weekly", "May work"]]
-  for member in members {
-    name = staff.members[member].name
-    for day in staff.rulebook(member, dates).days {
-      var row: List<Text> = [name, show_date(day.date), "{day.age}", school_column(day)]
+  for worker in workers {
+    for day in worker.limits(dates) {
+      var row: List<Text> = [worker.name(), show_date(day.date), "{day.age}", school_column(day)]
       rows.push(row + limit_columns(day))
     }
   }
@@ -69,34 +65,24 @@ fn reason(rule: Rule) -> Text {
   }
 }
 
-fn shift_columns(name: Str, sheet: Timesheet, id: Size) -> List<Text> {
-  claim result.size == 4 and sheet.employers.get(id) == result[1]
+fn shift_columns(worker: Worker, id: Size) -> List<Text> {
+  claim result.size == 4 and worker.sheet.employers.get(id) == result[1]
 
+  sheet = worker.sheet
   date = sheet.date_of(id)
-  [name, sheet.employers[id], show_date(date), show_span(sheet.shifts[id].span, date)]
-}
-
-spec fn is_in_list(sheet: Timesheet, id: Size, employer: Employer?) -> Bool {
-  if sheet.employers.get(id) is some(written) { may_show(employer, written) }
+  [worker.name(), sheet.employers[id], show_date(date), show_span(sheet.shifts[id].span, date)]
 }
 
 // Returns none if there are no violations.
-pub fn violations_table(
-  staff: Roster,
-  members: [Size],
-  sheets: [Timesheet],
-  employer: Employer?,
-) -> Text? {
-  claim before shift_columns(_, shown, id) { is_in_list(shown, id, employer) }
+pub fn violations_table(workers: [Worker]) -> Text? {
+  claim before shift_columns(shown, id) { shown.may_list(id) }
 
   var rows: List<List<Text>> = [["Teen", "Employer", "Date", "Shift", "Part", "Why"]]
-  for member in members {
-    sheet = sheets[member]
-    for violation in sheet.check(staff, member) {
+  for worker in workers {
+    for violation in worker.violations() {
       id = violation.part.id
-      if not is_listed(sheet, id, employer) { continue }
-      var row = shift_columns(staff.members[member].name, sheet, id)
-      row.append([show_span(violation.part.span, sheet.date_of(id)), reason(violation.rule)])
+      var row = shift_columns(worker, id)
+      row.append([show_span(violation.part.span, worker.sheet.date_of(id)), reason(violation.rule)])
       rows.push(row)
     }
   }
@@ -113,23 +99,16 @@ fn table_of_cuts(rows: [List<Text>]) -> Text? {
 }
 
 // Returns none if nothing has to be trimmed.
-pub fn trims_table(
-  staff: Roster,
-  members: [Size],
-  sheets: [Timesheet],
-  employer: Employer?,
-) -> Text? {
-  claim before shift_columns(_, shown, id) { is_in_list(shown, id, employer) }
+pub fn trims_table(workers: [Worker]) -> Text? {
+  claim before shift_columns(shown, id) { shown.may_list(id) }
 
   var rows: List<List<Text>> = [["Teen", "Employer", "Date", "Shift", "Cut", "Suggested"]]
-  for member in members {
-    sheet = sheets[member]
-    for suggestion in suggestions.from_trim(sheet, sheet.trim(staff, member)) {
-      if not is_listed(sheet, suggestion.id, employer) { continue }
-      var row = shift_columns(staff.members[member].name, sheet, suggestion.id)
+  for worker in workers {
+    for suggestion in worker.suggestions() {
+      var row = shift_columns(worker, suggestion.id)
       row.push(clock.format_hours(suggestion.minutes_cut))
       advice = if suggestion.is_copy { copy_advice } else { drop_advice }
-      row.push(show_spans(suggestion.keep, sheet.date_of(suggestion.id), if_none: advice))
+      row.push(show_spans(suggestion.keep, worker.sheet.date_of(suggestion.id), if_none: advice))
       rows.push(row)
     }
   }
@@ -151,52 +130,41 @@ fn turn_columns(turn: Turn, date: Date) -> List<Text> {
   [clock.format_hours(cut), suggested, turn.why.map(reason).join("; ")]
 }
 
-// `plans` has the plan of each member to report on. Returns none if there's nothing to list.
-pub fn plans_table(
-  staff: Roster,
-  sheets: [Timesheet],
-  plans: Map<Size, Plan>,
-  employer: Employer?,
-) -> Text? {
-  claim before shift_columns(_, shown, id) { is_in_list(shown, id, employer) }
+// Returns none if there's nothing to list.
+pub fn plans_table(workers: [Worker], plans: [Plan]) -> Text? {
+  proved require scope.are_plans_for(plans, workers)
+  claim before shift_columns(shown, id) { shown.may_list(id) }
 
   var rows: List<List<Text>> = [["Teen", "Employer", "Date", "Shift", "Cut", "Suggested", "Why"]]
-  for member, found in plans {
-    sheet = sheets[member]
+  for at, worker in workers {
     var listed = List<(Shift, List<Text>)>()
-    for shift in found.copies {
+    for shift in plans[at].copies {
+      invariant every entry in listed { worker.may_list(entry.0.id) }
+
       listed.push((shift, [clock.format_hours(shift.span.minutes()), copy_advice, "-"]))
     }
 
-    for turn in found.turns {
+    for turn in plans[at].turns {
+      invariant every entry in listed { worker.may_list(entry.0.id) }
+
       if not turn.why.is_empty() {
-        listed.push((turn.shift, turn_columns(turn, sheet.date_of(turn.shift.id))))
+        listed.push((turn.shift, turn_columns(turn, worker.sheet.date_of(turn.shift.id))))
       }
     }
 
     listed.sort_by(((shift, _)) => (shift.span.start, shift.id))
-    for (shift, columns) in take listed {
-      if not is_listed(sheet, shift.id, employer) { continue }
-      rows.push(shift_columns(staff.members[member].name, sheet, shift.id) + columns)
-    }
+    for (shift, columns) in take listed { rows.push(shift_columns(worker, shift.id) + columns) }
   }
 
   table_of_cuts(rows)
 }
 
-pub fn room_table(staff: Roster, members: [Size], sheets: [Timesheet], dates: Dates) -> Text {
+pub fn room_table(workers: [Worker], dates: Dates) -> Text {
   var rows: List<List<Text>> = [["Teen", "Date", "Room", "Open times"]]
-  for member in members {
-    rules = staff.rulebook(member, dates)
-    for i, room in rules.room(sheets[member].shifts) {
-      date = rules.days[i].date
+  for worker in workers {
+    for (date, room) in worker.room(dates) {
       open = show_spans(room.open, date, if_none: "-")
-      rows.push([
-        staff.members[member].name,
-        show_date(date),
-        clock.format_hours(room.minutes),
-        open,
-      ])
+      rows.push([worker.name(), show_date(date), clock.format_hours(room.minutes), open])
     }
   }
 

@@ -1,33 +1,35 @@
 // Writes the schedule that --csv prints, in the form that shift_file.stet reads.
 import ./cells
 import ./clock { Span }
-import ./employers { Employer, is_listed, may_show }
-import ./roster { BadInput, Roster }
+import ./plan { Plan }
+import ./scope { Worker }
 import ./shift_file
 import ./timeline { Shift }
-import ./timesheet { Timesheet }
 
-// Writes what each member keeps of their shifts.
-pub fn to_csv(
-  staff: Roster,
-  members: [Size],
-  sheets: [Timesheet],
-  employer: Employer?,
-  kept_by: fn(Size) -> List<Shift> fails BadInput,
-) -> Text fails BadInput {
-  claim before write_shift(_, _, written, _) { may_show(employer, written) }
+// Returns the workers' shifts, with every trim accepted.
+pub fn trims_csv(workers: [Worker]) -> Text {
+  var out = cells.Writer(shift_file.headings)
+  for worker in workers { write_shifts(edit out, worker, worker.trimmed()) }
+  out.take_text()
+}
+
+// Returns the worked shifts, and all that the plans keep.
+pub fn plans_csv(workers: [Worker], plans: [Plan]) -> Text {
+  proved require scope.are_plans_for(plans, workers)
 
   var out = cells.Writer(shift_file.headings)
-  for member in members {
-    teen = cells.from_setup(staff.members[member].name)
-    sheet = sheets[member]
-    for part in kept_by(member) {
-      if not is_listed(sheet, part.id, employer) { continue }
-      write_shift(edit out, teen, sheet.employers[part.id], part.span)
-    }
-  }
-
+  for at, worker in workers { write_shifts(edit out, worker, plans[at].schedule()) }
   out.take_text()
+}
+
+fn write_shifts(edit out: cells.Writer, worker: Worker, kept: [Shift]) {
+  proved require every part in kept { worker.may_list(part.id) }
+  claim before write_shift(_, _, written, _) { worker.may_show(written) }
+
+  teen = cells.from_setup(worker.name())
+  for part in kept {
+    write_shift(edit out, teen, worker.sheet.employers[part.id], part.span)
+  }
 }
 
 fn write_shift(edit out: cells.Writer, teen: Str, employer: Str, span: Span) {

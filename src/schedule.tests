@@ -2,9 +2,10 @@
 import csv
 import json
 import unicode
+import ./roster { Roster }
 import ./samples { at, date }
 import ./shift_file { add_csv, header, read, setup }
-import ./timesheet { Source, blank_sheets }
+import ./timesheet { Source, Timesheet, blank_sheets }
 
 // What a name is made of here. A formula can start with any of the signs.
 const plain_pieces: List<Str> = ["'", "''", "’", "50", "A", "true", " ", ",", ";", `"`, "."]
@@ -29,8 +30,9 @@ fn add_shift_for(edit sheets: List<Timesheet>, staff: Roster, teen: Str, employe
   sheets[staff.find(teen)].add(span, employer, source)
 }
 
+// No shift in these tests has to be trimmed.
 fn schedule_of(staff: Roster, sheets: [Timesheet]) -> Text {
-  to_csv(staff, [0, 1], sheets, none, member => sheets[member].shifts)
+  trims_csv(scope.choose(staff, [0, 1], sheets, none))
 }
 
 test "a name with no formula's sign in it is read and written as it's typed" (picks: List<u8>) {
