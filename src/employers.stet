@@ -8,11 +8,6 @@ pub type Employer { key: Text }
 
 pub spec fn Employer.is_named(self, name: Str) -> Bool { @key == names.key(name) }
 
-// Whether a row whose employer is written this way belongs in the list.
-pub spec fn may_show(employer: Employer?, written: Str) -> Bool {
-  if employer is some(only) { only.is_named(written) }
-}
-
 // A name that no row has is refused, since an empty list would look like a clean record. So is any
 // row that doesn't say whose it is, since it may belong in the list.
 pub fn Employer.find(sheets: [Timesheet], name: Str) -> Employer fails BadInput {
@@ -42,8 +37,4 @@ pub fn Employer.find(sheets: [Timesheet], name: Str) -> Employer fails BadInput 
   Employer { key }
 }
 
-// Whether a shift belongs in this employer's list. With none, the list is for them all. Only ask
-// this of an answer, since every employer's shifts have to count toward the limits.
-pub fn is_listed(sheet: Timesheet, id: Size, employer: Employer?) -> Bool {
-  if employer is some(only) { names.key(sheet.employers[id]) == only.key } else { true }
-}
+pub fn Employer.matches(self, written: Str) -> Bool { names.key(written) == @key }

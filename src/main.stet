@@ -109,9 +109,8 @@ spec fn no_shift_is_read_twice() -> Bool {
   }
 }
 
-// `members` are the teenagers to report on, whose calendars have to cover their shifts.
-fn read_sheets(staff: Roster, members: [Size], files: [cli.File]) -> List<Timesheet>
-    fails BadInput {
+// Returns a timesheet for everyone on the roster.
+fn read_sheets(staff: Roster, files: [cli.File]) -> List<Timesheet> fails BadInput {
   // Each file is read once, and the timesheets have all their rows and nothing else.
   claim before read_text(file) { files.get(read_text.calls.size) == file }
   claim if succeeds { read_text.calls.size == files.size }
@@ -120,13 +119,6 @@ fn read_sheets(staff: Roster, members: [Size], files: [cli.File]) -> List<Timesh
   }
 
   claim if succeeds { no_shift_is_read_twice() }
-  claim if succeeds {
-    every member in members {
-      if result.get(member) is some(sheet) and staff.members.get(member) is some(who) {
-        sheet.is_covered(staff.law, who.teen)
-      }
-    }
-  }
 
   var sheets = timesheet.blank_sheets(staff), file_with = Map<Text, Text>()
   spec blank = sheets
@@ -156,7 +148,6 @@ fn read_sheets(staff: Roster, members: [Size], files: [cli.File]) -> List<Timesh
     if added > 0 { file_with[text] = "{file}" }
   }
 
-  for member in members { sheets[member].refuse_uncovered(staff, member) }
   sheets
 }
 
@@ -166,12 +157,12 @@ fn chosen(staff: Roster, name: Text?) -> List<Size> fails BadInput {
 
 data Answer { output: Text, exit_code: u8 = 0 }
 
-fn answer_check(workers: [Worker]) -> Answer fails BadInput {
+fn answer_check(workers: [Worker]) -> Answer {
   output = report.violations_table(workers) else return Answer { output: "No violations.\n" }
   Answer { output, exit_code: 1 }
 }
 
-fn answer_trim(workers: [Worker], trim: Trim) -> Answer fails BadInput {
+fn answer_trim(workers: [Worker], trim: Trim) -> Answer {
   output = if trim.csv {
     schedule.trims_csv(workers)
   } else {
@@ -181,8 +172,8 @@ fn answer_trim(workers: [Worker], trim: Trim) -> Answer fails BadInput {
   Answer { output }
 }
 
-fn answer_plan(workers: [Worker], planning: Planning) -> Answer fails BadInput {
-  plans = workers.map(worker => worker.plan(planning.from, planning.shortest))
+fn answer_plan(workers: [Worker], planning: Planning) -> Answer {
+  plans = scope.plan_each(workers, planning.from, planning.shortest)
   output = if planning.csv {
     schedule.plans_csv(workers, plans)
   } else {
@@ -216,8 +207,14 @@ fn run(options: Options) -> Answer fails BadInput {
   (setup, shifts) = options.command.files()
   staff = read_roster(setup)
   members = chosen(staff, options.teen)
-  sheets = read_sheets(staff, members, shifts)
+  sheets = read_sheets(staff, shifts)
   workers = scope.choose(staff, members, sheets, options.command.employer())
+  prove every worker in workers {
+    every written: Text {
+      if worker.may_show(written) { options.command.may_show(written) }
+    }
+  }
+
   match options.command {
     :limits(_, period) => Answer { output: report.limits_table(workers, period.dates()) }
     :check(_, _, _) => answer_check(workers)

@@ -73,9 +73,13 @@ fn shift_columns(worker: Worker, id: Size) -> List<Text> {
   [worker.name(), sheet.employers[id], show_date(date), show_span(sheet.shifts[id].span, date)]
 }
 
+spec fn is_in_list(shown: Worker, id: Size, workers: [Worker]) -> Bool {
+  if shown.sheet.employers.get(id) is some(written) { scope.may_show(workers, written) }
+}
+
 // Returns none if there are no violations.
 pub fn violations_table(workers: [Worker]) -> Text? {
-  claim before shift_columns(shown, id) { shown.may_list(id) }
+  claim before shift_columns(shown, id) { is_in_list(shown, id, workers) }
 
   var rows: List<List<Text>> = [["Teen", "Employer", "Date", "Shift", "Part", "Why"]]
   for worker in workers {
@@ -100,7 +104,7 @@ fn table_of_cuts(rows: [List<Text>]) -> Text? {
 
 // Returns none if nothing has to be trimmed.
 pub fn trims_table(workers: [Worker]) -> Text? {
-  claim before shift_columns(shown, id) { shown.may_list(id) }
+  claim before shift_columns(shown, id) { is_in_list(shown, id, workers) }
 
   var rows: List<List<Text>> = [["Teen", "Employer", "Date", "Shift", "Cut", "Suggested"]]
   for worker in workers {
@@ -133,7 +137,7 @@ fn turn_columns(turn: Turn, date: Date) -> List<Text> {
 // Returns none if there's nothing to list.
 pub fn plans_table(workers: [Worker], plans: [Plan]) -> Text? {
   proved require scope.are_plans_for(plans, workers)
-  claim before shift_columns(shown, id) { shown.may_list(id) }
+  claim before shift_columns(shown, id) { is_in_list(shown, id, workers) }
 
   var rows: List<List<Text>> = [["Teen", "Employer", "Date", "Shift", "Cut", "Suggested", "Why"]]
   for at, worker in workers {

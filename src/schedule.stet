@@ -8,6 +8,8 @@ import ./timeline { Shift }
 
 // Returns the workers' shifts, with every trim accepted.
 pub fn trims_csv(workers: [Worker]) -> Text {
+  claim before write_shift(_, _, written, _) { scope.may_show(workers, written) }
+
   var out = cells.Writer(shift_file.headings)
   for worker in workers { write_shifts(edit out, worker, worker.trimmed()) }
   out.take_text()
@@ -16,6 +18,7 @@ pub fn trims_csv(workers: [Worker]) -> Text {
 // Returns the worked shifts, and all that the plans keep.
 pub fn plans_csv(workers: [Worker], plans: [Plan]) -> Text {
   proved require scope.are_plans_for(plans, workers)
+  claim before write_shift(_, _, written, _) { scope.may_show(workers, written) }
 
   var out = cells.Writer(shift_file.headings)
   for at, worker in workers { write_shifts(edit out, worker, plans[at].schedule()) }

@@ -4,17 +4,17 @@
 // teenager's shifts, and is then narrowed to the employer's, so a table prints all that it's given.
 import time { Date }
 import ./calendar { Dates }
-import ./employers { Employer, is_listed, may_show }
+import ./employers { Employer }
 import ./limits { DayLimits }
 import ./plan { Plan, Shortest }
 import ./room { Room }
 import ./roster { BadInput, Roster }
-import ./rulebook { Violation }
+import ./rulebook { OutsidePeriod, Rulebook, Violation }
 import ./suggestions { Suggestion }
 import ./timeline { Shift }
 import ./timesheet { Timesheet }
 
-// A teenager who is reported on.
+// A teenager who is reported on, and whose calendar is known to cover all their shifts.
 pub type Worker {
   staff: read Roster,
   member: Size,
@@ -22,9 +22,17 @@ pub type Worker {
   employer: Employer?,
 }
   claim @member < @staff.members.size
+  claim @sheet.is_covered(@staff.law, @staff.members[@member].teen)
+  claim @sheet.is_covered_throughout(@staff.law, @staff.members[@member].teen)
 
 // Whether a row whose employer is written this way may be printed.
-pub spec fn Worker.may_show(self, written: Str) -> Bool { may_show(@employer, written) }
+pub spec fn Worker.may_show(self, written: Str) -> Bool {
+  if @employer is some(only) { only.is_named(written) }
+}
+
+pub spec fn may_show(workers: [Worker], written: Str) -> Bool {
+  any worker in workers { worker.may_show(written) }
+}
 
 pub spec fn Worker.may_list(self, id: Size) -> Bool {
   if @sheet.employers.get(id) is some(written) { @may_show(written) }
@@ -40,7 +48,8 @@ pub spec fn are_plans_for(plans: [Plan], workers: [Worker]) -> Bool {
   plans.size == workers.size and every at, worker in workers { worker.may_list_plan(plans[at]) }
 }
 
-// `members` are positions in the roster, and `sheets` has a timesheet for everyone on it.
+// `members` are positions in the roster, and `sheets` has a timesheet for everyone on it. This is
+// the only place where a shift is refused for a date that its calendar doesn't cover.
 pub fn choose(
   staff: Roster,
   members: [Size],
@@ -52,6 +61,7 @@ pub fn choose(
     every worker in result { worker.employer is some(only) and only.is_named(name) }
   }
 
+  for member in members { sheets[member].refuse_uncovered(staff, member) }
   employer = employer_name.map(name => Employer.find(sheets, name))
   members.map(member => Worker { staff, member, sheet: sheets[member], employer })
 }
@@ -70,40 +80,89 @@ pub fn Worker.room(self, dates: Dates) -> List<(Date, Room)> fails BadInput {
   rooms
 }
 
-pub fn Worker.violations(self) -> List<Violation> fails BadInput {
-  claim if succeeds {
-    every violation in result { @may_list(violation.part.id) }
+pub fn Worker.violations(self) -> List<Violation> {
+  claim if @sheet.dates() is some(dates) {
+    result
+      == @staff.rulebook(@member, dates).check(@sheet.shifts).filter(it => @may_list(it.part.id))
+  } else {
+    result.is_empty()
   }
 
-  @narrow(@sheet.check(@staff, @member), violation => violation.part.id)
+  found = @ask(rules => rules.check(@sheet.shifts)) else return []
+  @narrow(found, violation => violation.part.id)
 }
 
 // Returns the shifts with every trim accepted.
-pub fn Worker.trimmed(self) -> List<Shift> fails BadInput {
-  claim if succeeds {
-    every part in result { @may_list(part.id) }
+pub fn Worker.trimmed(self) -> List<Shift> {
+  claim if @sheet.dates() is some(dates) {
+    result == @staff.rulebook(@member, dates).trim(@sheet.shifts).filter(it => @may_list(it.id))
+  } else {
+    result.is_empty()
   }
 
-  @narrow(@sheet.trim(@staff, @member), part => part.id)
+  kept = @ask(rules => rules.trim(@sheet.shifts)) else return []
+  @narrow(kept, part => part.id)
 }
 
-pub fn Worker.suggestions(self) -> List<Suggestion> fails BadInput {
-  claim if succeeds {
-    every suggestion in result { @may_list(suggestion.id) }
+pub fn Worker.suggestions(self) -> List<Suggestion> {
+  claim every suggestion in result { @may_list(suggestion.id) }
+
+  // `trimmed` has none of the other employers' shifts, so they'd all seem to be dropped.
+  @narrow(suggestions.from_trim(@sheet, @trimmed()), suggestion => suggestion.id)
+}
+
+pub fn plan_each(workers: [Worker], from: Date, shortest: Shortest) -> List<Plan> {
+  claim are_plans_for(result, workers)
+
+  workers.map(worker => worker.plan(from, shortest))
+}
+
+fn Worker.plan(self, from: Date, shortest: Shortest) -> Plan {
+  claim @may_list_plan(result)
+  claim if @sheet.dates() is some(dates) {
+    @staff.rulebook(@member, dates)
+        .plan(@sheet.shifts, @sheet.employers, from, shortest) returns whole
+      and result.copies == whole.copies.filter(it => @may_list(it.id))
+      and result.turns == whole.turns.filter(it => @may_list(it.shift.id))
+  } else {
+    result.copies.is_empty() and result.turns.is_empty()
   }
 
-  @narrow(suggestions.from_trim(@sheet, @sheet.trim(@staff, @member)), suggestion => suggestion.id)
-}
-
-pub fn Worker.plan(self, from: Date, shortest: Shortest) -> Plan fails BadInput {
-  claim if succeeds { @may_list_plan(result) }
-
-  Plan { copies, turns } = take @sheet.plan(@staff, @member, from, shortest)
+  found = @ask(rules => rules.plan(@sheet.shifts, @sheet.employers, from, shortest))
+    else return Plan { copies: [], turns: [] }
+  Plan { copies, turns } = take found
   Plan { copies: @narrow(copies, shift => shift.id), turns: @narrow(turns, turn => turn.shift.id) }
 }
 
+// Puts a question about the shifts to a rulebook for their dates. Returns none if there's no shift.
+fn Worker.ask<T: Owned>(self, question: fn(Rulebook) -> T fails OutsidePeriod) -> T? {
+  claim if @sheet.dates() is some(dates) {
+    result is some(answer) and identical(answer, question(@staff.rulebook(@member, dates)))
+  } else {
+    result is none
+  }
+
+  dates = try @sheet.dates()
+  rules = @staff.rulebook(@member, dates) catch _ {
+    prove false  // So it never panics here.
+    panic("`choose` refused any shift that isn't covered")
+  }
+
+  // So it never panics below.
+  prove every shift in @sheet.shifts { rules.period.contains(shift.span) }
+  question(rules) catch _ { panic("the rulebook is for these shifts' dates") }
+}
+
 // Leaves out the parts of an answer that are about another employer's shifts.
-fn Worker.narrow<T>(self, take answer: List<T>, id_of: fn(T) -> Size) -> List<T> {
-  answer.retain(item => is_listed(@sheet, id_of(item), @employer))
+fn Worker.narrow<T: Equal>(self, take answer: List<T>, id_of: fn(T) -> Size) -> List<T> {
+  claim result == (old answer).filter(item => @may_list(id_of(item)))
+
+  answer.retain(item => @is_listed(id_of(item)))
   answer
+}
+
+fn Worker.is_listed(self, id: Size) -> Bool {
+  claim result == @may_list(id)
+
+  if @employer is some(only) { only.matches(@sheet.employers[id]) } else { true }
 }

@@ -1,5 +1,6 @@
 import random { Rng }
 import ./samples { at, date, dates }
+import ./scope
 import ./timeline { Shift }
 import ./timesheet { blank_sheets }
 
@@ -75,10 +76,9 @@ test "a file with two columns of one name is refused, since either could be mean
 
 test "shifts on the first and last dates are read, and refused if no calendar covers them" {
   day = each("0000-01-01", "9999-12-31")
-  sheet = read(["{header}Maya,A,{day},00:00,24:00"])[0]
-  expect sheet.dates() == dates(day, day)
-  expect sheet.check(Roster.parse(setup), 0) fails BadInput { .. }
-  expect sheet.trim(Roster.parse(setup), 0) fails BadInput { .. }
+  sheets = read(["{header}Maya,A,{day},00:00,24:00"])
+  expect sheets[0].dates() == dates(day, day)
+  expect scope.choose(Roster.parse(setup), [0], sheets, none) fails BadInput { .. }
 }
 
 test "ditto marks can't hide a shift" {

@@ -4,9 +4,7 @@ import ./calendar { Dates }
 import ./clock { Span }
 import ./law { Law }
 import ./limits { Teen }
-import ./plan { Plan, Shortest }
 import ./roster { BadInput, Roster }
-import ./rulebook { Violation }
 import ./timeline { Shift }
 
 // Where staff can find a shift's row, and the date that's written there.
@@ -64,11 +62,23 @@ pub spec fn Timesheet.is_covered(self, local: Law, teen: Teen) -> Bool {
   }
 }
 
+// The same of the dates between the shifts too, which a rulebook for them needs.
+pub spec fn Timesheet.is_covered_throughout(self, local: Law, teen: Teen) -> Bool {
+  if @dates() is some(dates) {
+    every date: Date {
+      if dates.has(date) { limits.is_known(local, teen, date) }
+    }
+  }
+}
+
 // A shift that the calendar doesn't cover most likely has a mistyped year, so its minutes would be
 // missing from the day on which it's really worked.
 pub fn Timesheet.refuse_uncovered(self, staff: Roster, member: Size) fails BadInput {
   require member < staff.members.size
   claim succeeds == @is_covered(staff.law, staff.members[member].teen)
+  claim if succeeds {
+    @is_covered_throughout(staff.law, staff.members[member].teen)
+  }
 
   dates = @dates() else return
   who = staff.members[member]
@@ -86,51 +96,6 @@ pub fn Timesheet.refuse_uncovered(self, staff: Roster, member: Size) fails BadIn
     }
   } by {
     limits.known_between(staff.law, who.teen, dates.first, date, dates.last)
-  }
-}
-
-pub fn Timesheet.check(self, staff: Roster, member: Size) -> List<Violation> fails BadInput {
-  require member < staff.members.size
-  claim if @shifts.is_empty() { succeeds and result.is_empty() }
-  claim if succeeds and @dates() is some(dates) {
-    result == staff.rulebook(member, dates).check(@shifts)
-  }
-
-  dates = @dates() else return []
-  rules = staff.rulebook(member, dates)
-  prove every shift in @shifts { rules.period.contains(shift.span) }  // So it never panics below.
-  rules.check(@shifts) catch _ { panic("the rulebook is for these shifts' dates") }
-}
-
-pub fn Timesheet.trim(self, staff: Roster, member: Size) -> List<Shift> fails BadInput {
-  require member < staff.members.size
-  claim if @shifts.is_empty() { succeeds and result.is_empty() }
-  claim if succeeds and @dates() is some(dates) {
-    result == staff.rulebook(member, dates).trim(@shifts)
-  }
-
-  dates = @dates() else return []
-  rules = staff.rulebook(member, dates)
-  prove every shift in @shifts { rules.period.contains(shift.span) }  // So it never panics below.
-  rules.trim(@shifts) catch _ { panic("the rulebook is for these shifts' dates") }
-}
-
-pub fn Timesheet.plan(self, staff: Roster, member: Size, from: Date, shortest: Shortest) -> Plan
-    fails BadInput {
-  require member < staff.members.size
-  claim if @shifts.is_empty() {
-    succeeds and result.copies.is_empty() and result.turns.is_empty()
-  }
-
-  claim if succeeds and @dates() is some(dates) {
-    result == staff.rulebook(member, dates).plan(@shifts, @employers, from, shortest)
-  }
-
-  dates = @dates() else return Plan { copies: [], turns: [] }
-  rules = staff.rulebook(member, dates)
-  prove every shift in @shifts { rules.period.contains(shift.span) }  // So it never panics below.
-  rules.plan(@shifts, @employers, from, shortest) catch _ {
-    panic("the rulebook is for these shifts' dates")
   }
 }
 
