@@ -1,6 +1,8 @@
 // The command `check`.
 import server/scenarios { CommandResult, run_command }
-import ../main { answer_to, bakery, example_setup, not_covered, refusal, with_example }
+import ../main {
+  answer_to, bakery, example_setup, file_of, northgate, not_covered, refusal, with_example,
+}
 
 test "check marks violations across both employers' files, and exits with 1" with scenarios {
   with_example(() => {
@@ -20,6 +22,35 @@ test "check marks violations across both employers' files, and exits with 1" wit
     expect run_command("check setup.json bakery.csv --teen Maya")
       == CommandResult { stdout: "No violations.\n" }
   })
+}
+
+test "someone born on 29 February is too young until 1 March" with scenarios {
+  setup = northgate.replace(`"from_age": 14`, `"from_age": 15`).replace("2011-05-10", "2012-02-29")
+  shifts = file_of(["Maya,Bakery,2027-02-28,10:00,12:00", "Maya,Bakery,2027-03-01,16:00,19:00"])
+  expect answer_to("check", [shifts], setup) == CommandResult {
+    exit_code: 1,
+    stdout: """
+      Teen  Employer  Date            Shift        Part         Why
+      Maya  Bakery    Sun 2027-02-28  10:00-12:00  10:00-12:00  too young to work
+
+      """,
+  }
+}
+
+test "a week may start on Sunday" with scenarios {
+  setup = northgate.replace(`"bands"`, `"week_starts_on": "sunday", "bands"`)
+  shifts = file_of([
+    "Maya,Bakery,2027-01-10,09:00,17:00", "Maya,Bakery,2027-01-11,16:00,19:00",
+    "Maya,Bakery,2027-01-16,09:00,17:00", "Maya,Bakery,2027-01-17,09:00,17:00",
+  ])
+  expect answer_to("check", [shifts], setup) == CommandResult {
+    exit_code: 1,
+    stdout: """
+      Teen  Employer  Date            Shift        Part         Why
+      Maya  Bakery    Sat 2027-01-16  09:00-17:00  16:00-17:00  over 18:00 in the week
+
+      """,
+  }
 }
 
 test "check refuses shifts that it can't judge" with scenarios {

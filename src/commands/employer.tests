@@ -5,8 +5,8 @@ import server/scenarios { CommandResult, run_command }
 import ../busy { busy_world }
 import ../clock
 import ../main {
-  answer_to, employer_commands, header, no_employer, northgate, not_covered, refusal, with_example,
-  with_inputs,
+  answer_to, employer_commands, file_of, header, no_employer, northgate, not_covered, refusal,
+  with_example, with_inputs,
 }
 import ../model { Day, World }
 import ../model_files { table_rows }
@@ -60,6 +60,19 @@ test "check --employer still counts the other employers' minutes" with scenarios
   }
 
   expect answer_to("check --employer Pool", three_employers(after_the_cinema)) == expected
+}
+
+test "another employer's minutes count even if they're during classes" with scenarios {
+  first = file_of(["Maya,Bakery,2027-01-11,14:30,17:00"])
+  second = file_of(["Maya,Cinema,2027-01-11,17:00,19:00"])
+  expect answer_to("check --employer Cinema", [first, second]) == CommandResult {
+    exit_code: 1,
+    stdout: """
+      Teen  Employer  Date            Shift        Part         Why
+      Maya  Cinema    Mon 2027-01-11  17:00-19:00  17:30-19:00  over 3:00 in the day
+
+      """,
+  }
 }
 
 test "trim --employer lists that employer's shifts and copies, as each row spells it"

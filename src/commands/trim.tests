@@ -19,6 +19,20 @@ test "trim suggests what to keep of each shift that has to change" with scenario
   }
 }
 
+test "trim cuts the banned times first, and then the latest minutes of the day and the week"
+    with scenarios {
+  first = file_of(["Maya,Bakery,2027-01-11,07:00,17:30"])
+  second = file_of(["Maya,Cinema,2027-01-16,09:00,17:00", "Maya,Cinema,2027-01-17,09:00,18:00"])
+  expect answer_to("trim", [first, second]) == CommandResult {
+    stdout: """
+      Teen  Employer  Date            Shift         Cut  Suggested
+      Maya  Bakery    Mon 2027-01-11  07:00-17:30  7:30  07:00-08:00, 15:00-17:00
+      Maya  Cinema    Sun 2027-01-17  09:00-18:00  2:00  09:00-16:00
+
+      """,
+  }
+}
+
 test "trim --csv prints the whole schedule" with scenarios {
   with_example(() => {
     expect run_command("trim setup.json bakery.csv cinema.csv --csv --teen Maya") == CommandResult {
@@ -33,6 +47,25 @@ test "trim --csv prints the whole schedule" with scenarios {
         """,
     }
   })
+}
+
+test "trim --csv rewrites a spreadsheet's file in the usual columns" with scenarios {
+  lines = [
+    "\u{feff}End,Start,Date,Pay,Employer,Teen",
+    "03:00,22:00,2027-01-15,12,Cinema, LEO",
+    ",,,,,",
+    "'20:00,'17:00,2027-01-11,12,'=Cafe,maya",
+    "12:00,10:00,2027-01-16,12,'50s Diner,Maya",
+  ]
+  expect answer_to("trim --csv", [lines.join("\r\n") + "\r\n"]) == CommandResult {
+    stdout: """
+      teen,employer,date,start,end
+      "Maya","'=Cafe","2027-01-11","17:00","19:00"
+      "Maya","'50s Diner","2027-01-16","10:00","12:00"
+      Leo,Cinema,2027-01-15,22:00,26:00
+
+      """,
+  }
 }
 
 data DrawnRow { is_maya: Bool, employer: Text, day: DayOfJanuary, start: u16, length: u16 }
