@@ -81,41 +81,6 @@ test "shifts on the first and last dates are read, and refused if no calendar co
   expect scope.choose(Roster.parse(setup), [0], sheets, none) fails BadInput { .. }
 }
 
-test "ditto marks can't hide a shift" {
-  text = "{header}Maya,\",2027-01-11,15:00,23:00\nMaya,\",2027-01-12,16:00,17:00\n"
-  expect complaint(text).starts_with("line 2: a row has to be one line")
-}
-
-// What people type in a cell of free text, with or without the quotes that CSV asks for.
-const typed: [Str; 4] = [`"Star, Inc"`, `"`, `"Joe's`, `Joe's"`]
-
-test "whatever two cells have quotes, each line's shift is counted or the file is refused" {
-  var lines: List<List<Str>> = [
-    ["ref", "teen", "employer", "date", "start", "end", "note"],
-    ["", "Maya", "A", "2027-01-11", "16:00", "17:00", ""],
-    ["", "Maya", "A", each("2027-01-12", "12 Jan"), "16:00", "17:00", ""],
-    ["", "Maya", "A", "2027-01-13", "16:00", "17:00", ""],
-  ]
-  for _ in 0..2 { lines[each(0..4)][each(0, 2, 6)] = each(typed) }
-
-  sheets = read([lines.map(cells => cells.join(",")).join("\n")]) catch _ { return }
-  expect sheets[0].shifts.size == 3
-}
-
-test "a note of several lines is refused, even if it looks nothing like a shift" {
-  note = each(
-    "Swapped with Omar, from\n2027-01-10, 15:00",
-    "Bring a hat, gloves, an apron, boots,\nlunch, water, and a pen",
-  )
-  text = "teen,employer,date,start,end,note\nMaya,A,2027-01-11,16:00,17:00,\"{note}\"\n"
-  expect complaint(text).starts_with("line 2: a row has to be one line")
-}
-
-test "an employer of several lines is refused, even with just one time among its commas" {
-  text = "{header}Omar,\",,,2:00\n,\",2027-01-08,0:00,0:01\n"
-  expect complaint(text).starts_with("line 2: a row has to be one line")
-}
-
 test "a spreadsheet's blank row is skipped" {
   sheets = read(["{header}Maya,A,2027-01-11,16:00,17:00\n,,,,\n"])
   expect sheets[0].shifts.size == 1
@@ -136,6 +101,55 @@ test "a row is skipped if all its cells are blank, and is otherwise counted or r
   } else {
     expect read([text]) fails BadInput { .. }
   }
+}
+
+test "a row is one line, so a quote that's open at the end of a line is refused" {
+  with_note = "teen,employer,date,start,end,note\nMaya,A,2027-01-11,16:00,17:00,"
+  text: Text = each(
+    // Two ditto marks would make one cell of all that's between them.
+    "{header}Maya,\",2027-01-11,15:00,23:00\nMaya,\",2027-01-12,16:00,17:00\n",
+    "{header}Omar,\",,,2:00\n,\",2027-01-08,0:00,0:01\n",
+    // These notes are valid CSV.
+    "{with_note}\"Swapped with Omar, from\n2027-01-10, 15:00\"\n",
+    "{with_note}\"Bring a hat, gloves, an apron, boots,\nlunch, water, and a pen\"\n",
+  )
+  expect complaint(text).starts_with("line 2: a row has to be one line")
+}
+
+test "a line break in any cell is refused, with the line on which its row starts" {
+  var rows: List<List<Text>> = [
+    ["teen", "employer", "date", "start", "end", "note"],
+    ["Maya", "A", "2027-01-11", "16:00", "17:00", "swap"],
+    ["", "", "", "", "", ""],
+    ["Omar", "A", "2027-01-12", "16:00", "17:00", ""],
+  ]
+  line_break = each("\n", "\r\n", "\r", "\u{b}", "\u{c}", "\u{85}", "\u{2028}", "\u{2029}")
+  (row, column) = (each(0..4), each(0..6))
+  cell = rows[row][column] + line_break
+  rows[row][column] = "\"{cell}\"" + each("", `"`, "x", ",x")
+  if not line_break.has('\n') and each(false, true) { rows[row][column] = cell + "x" }
+
+  // There's an empty line before each row.
+  ending = each("\n", "\r\n")
+  text = rows.map(cells => ending + cells.join(",") + ending).join("")
+  message = complaint(text)
+  expect message.starts_with("line {2 * row + 2}:") or message.contains("on line {2 * row + 2} ")
+}
+
+// What people type in a cell of free text, with or without the quotes that CSV asks for.
+const typed: [Str; 4] = [`"Star, Inc"`, `"`, `"Joe's`, `Joe's"`]
+
+test "whatever two cells have quotes, each line's shift is counted or the file is refused" {
+  var lines: List<List<Str>> = [
+    ["ref", "teen", "employer", "date", "start", "end", "note"],
+    ["", "Maya", "A", "2027-01-11", "16:00", "17:00", ""],
+    ["", "Maya", "A", each("2027-01-12", "12 Jan"), "16:00", "17:00", ""],
+    ["", "Maya", "A", "2027-01-13", "16:00", "17:00", ""],
+  ]
+  for _ in 0..2 { lines[each(0..4)][each(0, 2, 6)] = each(typed) }
+
+  sheets = read([lines.map(cells => cells.join(",")).join("\n")]) catch _ { return }
+  expect sheets[0].shifts.size == 3
 }
 
 // Returns a line as a person might write it, whether or not it can be read.
@@ -165,26 +179,6 @@ test "every line is one shift of the teenager that it names, or the file is refu
       for id, line in named { expect line.contains("{sheets[member].date_of(id)}") }
     }
   }
-}
-
-test "a line break in any cell is refused, with the line on which its row starts" {
-  var rows: List<List<Text>> = [
-    ["teen", "employer", "date", "start", "end", "note"],
-    ["Maya", "A", "2027-01-11", "16:00", "17:00", "swap"],
-    ["", "", "", "", "", ""],
-    ["Omar", "A", "2027-01-12", "16:00", "17:00", ""],
-  ]
-  line_break = each("\n", "\r\n", "\r", "\u{b}", "\u{c}", "\u{85}", "\u{2028}", "\u{2029}")
-  (row, column) = (each(0..4), each(0..6))
-  cell = rows[row][column] + line_break
-  rows[row][column] = "\"{cell}\"" + each("", `"`, "x", ",x")
-  if not line_break.has('\n') and each(false, true) { rows[row][column] = cell + "x" }
-
-  // There's an empty line before each row.
-  ending = each("\n", "\r\n")
-  text = rows.map(cells => ending + cells.join(",") + ending).join("")
-  message = complaint(text)
-  expect message.starts_with("line {2 * row + 2}:") or message.contains("on line {2 * row + 2} ")
 }
 
 test "one apostrophe is dropped before a formula's sign, and no other" {

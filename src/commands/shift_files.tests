@@ -5,8 +5,7 @@ import ../main {
   with_example, with_inputs,
 }
 
-test "two ditto marks stop every command, however the rows between them are written"
-    with scenarios {
+test "a row is one line, so two ditto marks stop every command" with scenarios {
   text = each(
     """
       teen,employer,date,start,end
