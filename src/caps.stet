@@ -4,7 +4,7 @@ import time { Date }
 import ./clock { ClockTime, Hours, Minute, Span, minutes_per_day }
 import ./law { Law }
 import ./limits { DayLimits, Teen, agree, limits_on }
-import ./timeline { Shift, time_at_work, worked }
+import ./timeline { Shift, time_at_work, minutes_between }
 
 // A rule that work can break, with the limit that it sets.
 pub type Rule =
@@ -20,22 +20,23 @@ pub data Cap { rule: Rule, window: Span, allowance: Size }
 
 // What it means for work to keep to a date's limits. The sums are over all shifts together.
 pub spec fn keeps_to(shifts: [Shift], day: DayLimits) -> Bool {
-  if day.weekly is some(weekly) and worked(shifts, day.week.start, day.week.end) > weekly.minutes {
+  if day.weekly is some(weekly)
+      and minutes_between(shifts, day.week.start, day.week.end) > weekly.minutes {
     return false
   }
 
   start = clock.midnight(day.date)
   end = start + minutes_per_day
-  allowed = day.allowed else return worked(shifts, start, end) == 0
-  worked(shifts, start, end) <= allowed.daily.minutes
-    and worked(shifts, start + allowed.curfew.minutes, end) == 0
-    and worked(
+  allowed = day.allowed else return minutes_between(shifts, start, end) == 0
+  minutes_between(shifts, start, end) <= allowed.daily.minutes
+    and minutes_between(shifts, start + allowed.curfew.minutes, end) == 0
+    and minutes_between(
       shifts,
       start + allowed.last_night_ends.minutes,
       start + allowed.earliest_start.minutes,
     ) == 0
     and if allowed.class_hours is some(class) {
-      worked(shifts, start + class.start.minutes, start + class.end.minutes) == 0
+      minutes_between(shifts, start + class.start.minutes, start + class.end.minutes) == 0
     }
 }
 
@@ -122,7 +123,7 @@ pub proof fn spent_caps_are_broken_rules(shifts: [Shift], caps: [Cap], days: [Da
 }
 
 pub spec fn is_within(shifts: [Shift], cap: Cap) -> Bool {
-  worked(shifts, cap.window.start, cap.window.end) <= cap.allowance
+  minutes_between(shifts, cap.window.start, cap.window.end) <= cap.allowance
 }
 
 pub spec fn is_within_all(shifts: [Shift], caps: [Cap]) -> Bool {
@@ -139,7 +140,7 @@ spec fn comes_from(cap: Cap, day: DayLimits) -> Bool {
 fn ban(edit caps: List<Cap>, rule: Rule, start: Minute, end: Minute) {
   claim every shifts: List<Shift> {
     is_within_all(shifts, caps)
-      == (is_within_all(shifts, old caps) and worked(shifts, start, end) == 0)
+      == (is_within_all(shifts, old caps) and minutes_between(shifts, start, end) == 0)
   }
 
   claim every other: Rule, minute: Int {

@@ -1,7 +1,9 @@
 // The times at which one person is at work, when they come in any order. There's a page for each
 // date, with its total, so that a step takes no longer in a full diary than in an empty one.
 import ./clock { Span, minutes_per_day }
-import ./timeline { Shift, Timeline, is_busy, is_free, time_at_work, total_minutes, worked }
+import ./timeline {
+  Shift, Timeline, is_busy, is_free, time_at_work, total_minutes, minutes_between,
+}
 
 type Page { work: Timeline = Timeline(), minutes: Int = 0 }
   claim @minutes == total_minutes(@work.parts)

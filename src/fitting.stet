@@ -6,8 +6,8 @@ import ./diary { Diary }
 import ./timeline { Shift, is_free, minutes_of, time_at_work }
 
 // The span overlaps none of the work, and with it keeps within each cap that it has a minute in.
-pub spec fn fits(span: Span, work: [Shift], limits: [Cap]) -> Bool {
-  is_free(work, span) and every cap in limits {
+pub spec fn fits(span: Span, work: [Shift], caps: [Cap]) -> Bool {
+  is_free(work, span) and every cap in caps {
     if cap.window.overlaps(span) {
       time_at_work(work, cap.window.start, cap.window.end)
           + minutes_of(span, cap.window.start, cap.window.end)
@@ -39,13 +39,13 @@ table place(rule: Rule) -> Int {
 }
 
 // Returns each rule once. Two of one kind are in the order of their caps.
-pub fn rules_broken(span: Span, work: Diary, limits: [Cap]) -> List<Rule> {
-  claim result.is_empty() == fits(span, work.shifts, limits)
+pub fn rules_broken(span: Span, work: Diary, caps: [Cap]) -> List<Rule> {
+  claim result.is_empty() == fits(span, work.shifts, caps)
 
   proof timeline.no_time_means_free(work.shifts, span.start, span.end)
   var rules = List<Rule>()
   if work.minutes_in(span) > 0 { rules.push(:overlap) }
-  for cap in limits {
+  for cap in caps {
     if goes_over(span, work, cap) { rules.push_unique(cap.rule) }
   }
 
@@ -64,18 +64,18 @@ fn goes_over(span: Span, work: Diary, cap: Cap) -> Bool {
 }
 
 // Returns the earliest on a tie, or none if not one minute fits.
-pub fn longest_stretch(span: Span, work: Diary, limits: [Cap]) -> Span? {
-  claim if result is some(best) { span.contains(best) and fits(best, work.shifts, limits) }
+pub fn longest_stretch(span: Span, work: Diary, caps: [Cap]) -> Span? {
+  claim if result is some(best) { span.contains(best) and fits(best, work.shifts, caps) }
   claim every other: Span {
-    if span.contains(other) and fits(other, work.shifts, limits) {
+    if span.contains(other) and fits(other, work.shifts, caps) {
       result is some(best) and is_as_good(best, other)
     }
   }
 
   left =
-    limits.map(cap => Cap { ..cap, allowance: max(0, cap.allowance - work.minutes_in(cap.window)) })
+    caps.map(cap => Cap { ..cap, allowance: max(0, cap.allowance - work.minutes_in(cap.window)) })
   prove every other: Span {
-    fits(other, work.shifts, limits) == (is_free(work.shifts, other) and is_under(other, left))
+    fits(other, work.shifts, caps) == (is_free(work.shifts, other) and is_under(other, left))
   }
 
   best_of(work.gaps_in(span).filter_map(gap => longest_in(gap, left)))

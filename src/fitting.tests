@@ -28,8 +28,8 @@ test "a shift that reaches a limit breaks no rule, and one more minute does" {
 
 test "rules come by kind and then by time, each once" {
   curfew: Rule = :after_curfew(at("23:00"))
-  limits = [day_cap(0, 90), ban(curfew, 1380, 1440), day_cap(1, 30), day_cap(2, 90)]
-  expect rules_broken(span(1300, 3000), diary_of([span(2990, 3100)]), limits)
+  caps = [day_cap(0, 90), ban(curfew, 1380, 1440), day_cap(1, 30), day_cap(2, 90)]
+  expect rules_broken(span(1300, 3000), diary_of([span(2990, 3100)]), caps)
     == [:overlap, curfew, daily(90), daily(30)]
 }
 

@@ -151,7 +151,7 @@ fn Today.broken(self, minute: Int, totals: [Int]) -> List<Rule> {
 }
 
 // Each minute that has work, in order, and its jobs, with the one that started first at the front.
-fn World.worked(self) -> List<(Int, List<Int>)> {
+fn World.busy_minutes(self) -> List<(Int, List<Int>)> {
   var jobs_at = Map<Int, List<Int>>()
   ids = List.filled_by(@jobs.size, id => id).sorted_by(id => (@jobs[id].day, @jobs[id].start))
   for id in ids {
@@ -166,7 +166,7 @@ fn World.worked(self) -> List<(Int, List<Int>)> {
 pub fn World.marks(self) -> List<(Int, Int, Rule)> {
   days = List.filled_by(day_count, day => @today(day))
   var totals = List.filled(day_count, 0), marks = List<(Int, Int, Rule)>()
-  for (minute, ids) in @worked() {
+  for (minute, ids) in @busy_minutes() {
     for place, id in ids {
       if place > 0 { marks.push((minute, id, :overlap)) }
       for rule in days[minute / 1440].broken(minute, totals) { marks.push((minute, id, rule)) }
@@ -182,7 +182,7 @@ pub fn World.marks(self) -> List<(Int, Int, Rule)> {
 pub fn World.kept(self) -> List<(Int, Int)> {
   days = List.filled_by(day_count, day => @today(day))
   var totals = List.filled(day_count, 0), kept = List<(Int, Int)>()
-  for (minute, ids) in @worked() {
+  for (minute, ids) in @busy_minutes() {
     if not days[minute / 1440].broken(minute, totals).is_empty() { continue }
     kept.push((minute, ids[0]))
     totals[minute / 1440] += 1
@@ -194,7 +194,7 @@ pub fn World.kept(self) -> List<(Int, Int)> {
 // How many minutes can be added to a day one at a time, and the minutes that could be the first.
 pub fn World.room(self, day: Int) -> (Int, List<Int>) {
   today = @today(day)
-  busy = Set.of(@worked().map(entry => entry.0))
+  busy = Set.of(@busy_minutes().map(entry => entry.0))
   var totals = List.filled(day_count, 0), added = 0
   for minute in busy { totals[minute / 1440] += 1 }
   open = List

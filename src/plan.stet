@@ -40,29 +40,29 @@ pub spec fn kept_in(turns: [Turn]) -> [Shift] {
 pub spec fn is_right(
   turn: Turn,
   work: [Shift],
-  limits: [Cap],
+  caps: [Cap],
   from: Int,
   shortest: Shortest,
 ) -> Bool {
   whole = turn.shift.span
   if turn.is_worked != (whole.start < from) { return false }
-  if turn.why.is_empty() != fits(whole, work, limits) { return false }
-  if turn.is_worked or fits(whole, work, limits) { return turn.keep == whole }
+  if turn.why.is_empty() != fits(whole, work, caps) { return false }
+  if turn.is_worked or fits(whole, work, caps) { return turn.keep == whole }
   stretch = turn.keep else return every other: Span {
-    if whole.contains(other) and fits(other, work, limits) { other.minutes() < shortest.minutes }
+    if whole.contains(other) and fits(other, work, caps) { other.minutes() < shortest.minutes }
   }
 
   whole.contains(stretch)
-    and fits(stretch, work, limits)
+    and fits(stretch, work, caps)
     and stretch.minutes() >= shortest.minutes
     and every other: Span {
-      if whole.contains(other) and fits(other, work, limits) { is_as_good(stretch, other) }
+      if whole.contains(other) and fits(other, work, caps) { is_as_good(stretch, other) }
     }
 }
 
 // A turn goes by the earlier ones alone.
-pub spec fn are_right(turns: [Turn], limits: [Cap], from: Int, shortest: Shortest) -> Bool {
-  every at, turn in turns { is_right(turn, kept_in(turns[..at]), limits, from, shortest) }
+pub spec fn are_right(turns: [Turn], caps: [Cap], from: Int, shortest: Shortest) -> Bool {
+  every at, turn in turns { is_right(turn, kept_in(turns[..at]), caps, from, shortest) }
 }
 
 // Returns the worked shifts and all that's kept, in order of time.
@@ -80,12 +80,12 @@ pub fn Plan.has_violation(self) -> Bool {
 }
 
 // The shifts that start before `from` were worked, and have to come first, in order of time.
-pub fn take_turns(queue: [Shift], limits: [Cap], from: Minute, shortest: Shortest) -> List<Turn> {
-  proved require every cap in limits { cap.window.minutes() <= 7 * minutes_per_day }
+pub fn take_turns(queue: [Shift], caps: [Cap], from: Minute, shortest: Shortest) -> List<Turn> {
+  proved require every cap in caps { cap.window.minutes() <= 7 * minutes_per_day }
   claim result.map(turn => turn.shift) == queue
-  claim are_right(result, limits, from, shortest)
+  claim are_right(result, caps, from, shortest)
 
-  by_start = limits.sorted_by(cap => cap.window.start)
+  by_start = caps.sorted_by(cap => cap.window.start)
   var work = Diary(), turns = List<Turn>()
   for shift in queue {
     invariant work.shifts == kept_in(turns)
@@ -93,12 +93,12 @@ pub fn take_turns(queue: [Shift], limits: [Cap], from: Minute, shortest: Shortes
     near = caps_touching(by_start, shift.span)
     prove every span: Span {
       if shift.span.contains(span) {
-        fits(span, work.shifts, near) == fits(span, work.shifts, limits)
+        fits(span, work.shifts, near) == fits(span, work.shifts, caps)
       }
     }
 
     turn = take_turn(shift, work, near, from, shortest)
-    prove is_right(turn, kept_in(turns), limits, from, shortest)
+    prove is_right(turn, kept_in(turns), caps, from, shortest)
     if turn.keep is some(span) { work.add(Shift { id: shift.id, span }) }
     turns.push(turn)
   }
@@ -106,14 +106,14 @@ pub fn take_turns(queue: [Shift], limits: [Cap], from: Minute, shortest: Shortes
   turns
 }
 
-fn take_turn(shift: Shift, work: Diary, limits: [Cap], from: Minute, shortest: Shortest) -> Turn {
-  claim result.shift == shift and is_right(result, work.shifts, limits, from, shortest)
+fn take_turn(shift: Shift, work: Diary, caps: [Cap], from: Minute, shortest: Shortest) -> Turn {
+  claim result.shift == shift and is_right(result, work.shifts, caps, from, shortest)
 
   is_worked = shift.span.start < from
-  why = fitting.rules_broken(shift.span, work, limits)
+  why = fitting.rules_broken(shift.span, work, caps)
   if is_worked or why.is_empty() { return Turn { shift, is_worked, keep: shift.span, why } }
 
-  if fitting.longest_stretch(shift.span, work, limits) is some(stretch)
+  if fitting.longest_stretch(shift.span, work, caps) is some(stretch)
       and stretch.minutes() >= shortest.minutes {
     Turn { shift, is_worked, keep: stretch, why }
   } else {

@@ -13,9 +13,9 @@ import ./fitting
 import ./law { Law }
 import ./limits { DayLimits, NotCovered, Teen }
 import ./plan { Plan, Shortest, Turn, are_right, default_shortest, kept_in, take_turns }
-import ./room { Room, filling_is_safe, fits, is_room_on, is_safe, room_in }
+import ./room { Room, filling_is_safe, is_within_room, is_room_on, is_safe, room_in }
 import ./timeline { Shift, Timeline, are_apart, is_at_work, is_double_booked, is_part_of }
-import ./timeline { is_busy, time_at_work, total_minutes, worked }
+import ./timeline { is_busy, time_at_work, total_minutes, minutes_between }
 
 pub type Rulebook { pub readonly period: Span, pub readonly days: List<DayLimits>, caps: List<Cap> }
   claim every shifts: List<Shift> {
@@ -115,25 +115,25 @@ pub fn Rulebook.check(self, shifts: [Shift]) -> List<Violation> fails OutsidePer
   violations
 }
 
-fn marks_by_cap(shifts: [Shift], all_caps: [Cap]) -> List<Violation> {
-  claim result.is_empty() == (are_apart(shifts) and is_within_all(shifts, all_caps))
+fn marks_by_cap(shifts: [Shift], caps: [Cap]) -> List<Violation> {
+  claim result.is_empty() == (are_apart(shifts) and is_within_all(shifts, caps))
   claim every found in result { is_part_of(found.part, shifts) }
   claim every id: Size, minute: Int, rule: Rule {
     is_marked(result, id, minute, rule)
       == ((rule is :overlap and is_double_booked(shifts, id, minute))
-        or (is_at_work(shifts, id, minute) and is_spent(shifts, all_caps, rule, minute)))
+        or (is_at_work(shifts, id, minute) and is_spent(shifts, caps, rule, minute)))
   }
 
   merged = timeline.merge(shifts)
   var violations = merged.overlaps.map(part => Violation { part, rule: :overlap })
-  for cap in all_caps { violations.append(marks_over(shifts, merged.timeline, cap)) }
+  for cap in caps { violations.append(marks_over(shifts, merged.timeline, cap)) }
 
   violations
 }
 
 fn marks_over(shifts: [Shift], work: Timeline, cap: Cap) -> List<Violation> {
   proved require every from: Int, to: Int {
-    worked(work.parts, from, to) == time_at_work(shifts, from, to)
+    minutes_between(work.parts, from, to) == time_at_work(shifts, from, to)
   }
 
   proved require if are_apart(shifts) { is_permutation(work.parts, shifts) }
@@ -149,7 +149,7 @@ fn marks_over(shifts: [Shift], work: Timeline, cap: Cap) -> List<Violation> {
 
   prove every minute: Int {
     if cap.window.has(minute) and is_busy(shifts, minute) {
-      worked(work.parts, cap.window.start, minute + 1)
+      minutes_between(work.parts, cap.window.start, minute + 1)
         == time_at_work(shifts, cap.window.start, minute) + 1
     }
   }
@@ -158,14 +158,14 @@ fn marks_over(shifts: [Shift], work: Timeline, cap: Cap) -> List<Violation> {
   prove every minute: Int {
     tail.has(minute)
       == (cap.window.has(minute)
-        and worked(work.parts, cap.window.start, minute + 1) > cap.allowance)
+        and minutes_between(work.parts, cap.window.start, minute + 1) > cap.allowance)
   }
 
   mark(shifts, tail, cap.rule)
 }
 
 fn mark(shifts: [Shift], tail: Span, rule: Rule) -> List<Violation> {
-  claim result.is_empty() == (worked(shifts, tail.start, tail.end) == 0)
+  claim result.is_empty() == (minutes_between(shifts, tail.start, tail.end) == 0)
   claim every found in result { is_part_of(found.part, shifts) }
   claim every id: Size, minute: Int, other: Rule {
     is_marked(result, id, minute, other)
@@ -213,7 +213,7 @@ pub fn Rulebook.trim(self, shifts: [Shift]) -> List<Shift> fails OutsidePeriod {
       if is_busy(shifts, minute) and not is_busy(work.parts, minute) {
         any done in @caps[..at] {
           done.window.has(minute)
-            and worked(work.parts, done.window.start, minute) >= done.allowance
+            and minutes_between(work.parts, done.window.start, minute) >= done.allowance
         }
       }
     }
@@ -222,7 +222,7 @@ pub fn Rulebook.trim(self, shifts: [Shift]) -> List<Shift> fails OutsidePeriod {
   }
 
   prove every from: Int, to: Int {
-    worked(work.parts, from, to) == time_at_work(work.parts, from, to)
+    minutes_between(work.parts, from, to) == time_at_work(work.parts, from, to)
   } by {
     timeline.counted_once(work.parts, work.parts, from, to)
   }
@@ -347,7 +347,7 @@ pub proof fn room_can_be_filled(
   extra: List<Shift>,
   together: List<Shift>,
 ) {
-  require rulebook.allows(shifts), rulebook.room(shifts).has(room), fits(extra, room)
+  require rulebook.allows(shifts), rulebook.room(shifts).has(room), is_within_room(extra, room)
   require together == shifts + extra
   claim rulebook.allows(together)
 

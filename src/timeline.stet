@@ -10,7 +10,7 @@ pub spec fn minutes_of(span: Span, from: Int, to: Int) -> Int {
 }
 
 // The minutes of work from `from` up to `to`.
-pub spec fn worked(parts: [Shift], from: Int, to: Int) -> Int {
+pub spec fn minutes_between(parts: [Shift], from: Int, to: Int) -> Int {
   parts.sum(part => minutes_of(part.span, from, to))
 }
 
@@ -26,7 +26,7 @@ pub spec fn is_free(shifts: [Shift], span: Span) -> Bool {
   every minute in span.start..span.end { not is_busy(shifts, minute) }
 }
 
-// Like `worked`, but a minute that several shifts share counts once.
+// Like `minutes_between`, but a minute that several shifts share counts once.
 pub spec fn time_at_work(shifts: [Shift], from: Int, to: Int) -> Int {
   claim 0 <= result <= max(0, to - from)
   decreases to - from
@@ -72,8 +72,8 @@ pub spec fn is_part_of(part: Shift, wholes: [Shift]) -> Bool {
 
 pub proof fn one_minute(parts: [Shift], from: Int, minute: Int) {
   require are_apart(parts), from <= minute
-  claim worked(parts, from, minute + 1)
-    == worked(parts, from, minute) + if is_busy(parts, minute) { 1 } else { 0 }
+  claim minutes_between(parts, from, minute + 1)
+    == minutes_between(parts, from, minute) + if is_busy(parts, minute) { 1 } else { 0 }
 
   if parts.size > 0 { one_minute(parts[..parts.size - 1], from, minute) }
 }
@@ -81,7 +81,7 @@ pub proof fn one_minute(parts: [Shift], from: Int, minute: Int) {
 // Shifts that don't overlap add up to the time at work, and so do any that cover the same minutes.
 pub proof fn counted_once(parts: [Shift], shifts: [Shift], from: Int, to: Int) {
   require are_apart(parts), every minute: Int { is_busy(parts, minute) == is_busy(shifts, minute) }
-  claim worked(parts, from, to) == time_at_work(shifts, from, to)
+  claim minutes_between(parts, from, to) == time_at_work(shifts, from, to)
   decreases to - from
 
   if from < to { counted_once(parts, shifts, from, to - 1) }
@@ -133,7 +133,7 @@ pub fn merge(shifts: [Shift]) -> Merged {
   }
 
   claim every from: Int, to: Int {
-    worked(result.timeline.parts, from, to) == time_at_work(shifts, from, to)
+    minutes_between(result.timeline.parts, from, to) == time_at_work(shifts, from, to)
   }
 
   // The overlaps are just the minutes that a shift shares with one that comes before it.
@@ -179,7 +179,9 @@ pub fn merge(shifts: [Shift]) -> Merged {
   }
 
   prove every minute: Int { is_busy(parts, minute) == is_busy(shifts, minute) }
-  prove every from: Int, to: Int { worked(parts, from, to) == time_at_work(shifts, from, to) } by {
+  prove every from: Int, to: Int {
+    minutes_between(parts, from, to) == time_at_work(shifts, from, to)
+  } by {
     counted_once(parts, shifts, from, to)
   }
 
@@ -191,7 +193,7 @@ pub fn Timeline.touching(self, window: Span) -> [Shift] {
   claim are_in_order(result) and every part in result { part.span.overlaps(window) }
   claim every from: Int, to: Int {
     if window.start <= from and to <= window.end {
-      worked(result, from, to) == worked(@parts, from, to)
+      minutes_between(result, from, to) == minutes_between(@parts, from, to)
     }
   }
 
@@ -205,7 +207,7 @@ pub fn Timeline.touching(self, window: Span) -> [Shift] {
 }
 
 pub fn Timeline.minutes_in(self, window: Span) -> Int {
-  claim result == worked(@parts, window.start, window.end)
+  claim result == minutes_between(@parts, window.start, window.end)
 
   @touching(window).sum(part => min(part.span.end, window.end) - max(part.span.start, window.start))
 }
@@ -213,18 +215,18 @@ pub fn Timeline.minutes_in(self, window: Span) -> Int {
 // Returns the rest of the window from the first minute of work that's over the allowance, or none
 // if the work in the window is within it.
 pub fn Timeline.excess(self, window: Span, allowance: Size) -> Span? {
-  claim (result is none) == (worked(@parts, window.start, window.end) <= allowance)
+  claim (result is none) == (minutes_between(@parts, window.start, window.end) <= allowance)
   claim if result is some(tail) {
     window.start <= tail.start
       and tail.end == window.end
-      and worked(@parts, window.start, tail.start) == allowance
-      and worked(@parts, window.start, tail.start + 1) > allowance
+      and minutes_between(@parts, window.start, tail.start) == allowance
+      and minutes_between(@parts, window.start, tail.start + 1) > allowance
   }
 
   parts = @touching(window)
   var left = allowance
   for at, part in parts {
-    invariant left == allowance - worked(parts[..at], window.start, window.end)
+    invariant left == allowance - minutes_between(parts[..at], window.start, window.end)
 
     start = max(part.span.start, window.start)
     minutes = min(part.span.end, window.end) - start
@@ -247,8 +249,9 @@ pub fn Timeline.insert(edit self, part: Shift) {
 pub fn Timeline.remove(edit self, gap: Span) {
   claim every part in @parts { is_part_of(part, old @parts) and not part.span.overlaps(gap) }
   claim every from: Int, to: Int {
-    worked(@parts, from, to)
-      == worked(old @parts, from, to) - worked(old @parts, max(from, gap.start), min(to, gap.end))
+    minutes_between(@parts, from, to)
+      == minutes_between(old @parts, from, to)
+        - minutes_between(old @parts, max(from, gap.start), min(to, gap.end))
   }
 
   claim every minute: Int {
@@ -258,9 +261,9 @@ pub fn Timeline.remove(edit self, gap: Span) {
   var kept = List<Shift>()
   for at, whole in @parts {
     invariant every from: Int, to: Int {
-      worked(kept, from, to)
-        == worked(@parts[..at], from, to)
-          - worked(@parts[..at], max(from, gap.start), min(to, gap.end))
+      minutes_between(kept, from, to)
+        == minutes_between(@parts[..at], from, to)
+          - minutes_between(@parts[..at], max(from, gap.start), min(to, gap.end))
     }
 
     Shift { id, span } = whole
@@ -278,22 +281,29 @@ pub fn Timeline.remove(edit self, gap: Span) {
 
 // Cuts the latest work in the window, until what's left there is within the allowance.
 pub fn Timeline.cut_down(edit self, window: Span, allowance: Size) {
-  claim worked(@parts, window.start, window.end)
-    == min(allowance, worked(old @parts, window.start, window.end))
-  claim every from: Int, to: Int { worked(@parts, from, to) <= worked(old @parts, from, to) }
+  claim minutes_between(@parts, window.start, window.end)
+    == min(allowance, minutes_between(old @parts, window.start, window.end))
+  claim every from: Int, to: Int {
+    minutes_between(@parts, from, to) <= minutes_between(old @parts, from, to)
+  }
+
   claim every part in @parts { is_part_of(part, old @parts) }
-  claim if worked(old @parts, window.start, window.end) <= allowance { @parts == old @parts }
+  claim if minutes_between(old @parts, window.start, window.end) <= allowance {
+    @parts == old @parts
+  }
 
   // Nothing is cut outside the window, or before its allowance is used up.
   claim every minute: Int {
     if is_busy(old @parts, minute) and not is_busy(@parts, minute) {
-      window.has(minute) and worked(@parts, window.start, minute) >= allowance
+      window.has(minute) and minutes_between(@parts, window.start, minute) >= allowance
     }
   }
 
   claim every from: Int, to: Int {
-    if to <= window.start or window.end <= from or worked(@parts, window.start, to) < allowance {
-      worked(@parts, from, to) == worked(old @parts, from, to)
+    if to <= window.start
+        or window.end <= from
+        or minutes_between(@parts, window.start, to) < allowance {
+      minutes_between(@parts, from, to) == minutes_between(old @parts, from, to)
     }
   }
 
@@ -303,7 +313,7 @@ pub fn Timeline.cut_down(edit self, window: Span, allowance: Size) {
 // Returns the times in the window when there's no work, as parts with the id 0.
 pub fn Timeline.gaps_in(self, window: Span) -> Timeline {
   claim every gap in result.parts {
-    window.contains(gap.span) and worked(@parts, gap.span.start, gap.span.end) == 0
+    window.contains(gap.span) and minutes_between(@parts, gap.span.start, gap.span.end) == 0
   }
 
   claim every minute: Int {

@@ -60,28 +60,28 @@ pub proof fn plans_leave_no_violation(
 }
 
 // The span is worked once, and all the work keeps within every cap that the span has a minute in.
-spec fn is_clear(span: Span, work: [Shift], limits: [Cap]) -> Bool {
+spec fn is_clear(span: Span, work: [Shift], caps: [Cap]) -> Bool {
   (every minute in span.start..span.end { work.count(part => part.span.has(minute)) == 1 })
-    and every cap in limits {
+    and every cap in caps {
       if cap.window.overlaps(span) {
         time_at_work(work, cap.window.start, cap.window.end) <= cap.allowance
       }
     }
 }
 
-proof fn turns_stay_clear(turns: [Turn], limits: [Cap], from: Int, shortest: Shortest) {
-  require are_right(turns, limits, from, shortest)
+proof fn turns_stay_clear(turns: [Turn], caps: [Cap], from: Int, shortest: Shortest) {
+  require are_right(turns, caps, from, shortest)
   require every j in 0..turns.size {
     every i in 0..j { turns[i].is_worked or not turns[j].is_worked }
   }
 
   claim every part in kept_in(turns) {
-    if part.span.start >= from { is_clear(part.span, kept_in(turns), limits) }
+    if part.span.start >= from { is_clear(part.span, kept_in(turns), caps) }
   }
 
   last = turns.last() else return
   earlier = turns[..turns.size - 1]
-  turns_stay_clear(earlier, limits, from, shortest)
+  turns_stay_clear(earlier, caps, from, shortest)
   if last.is_worked {
     // Worked shifts go first, so there's nothing yet for one to spoil.
     prove every turn in turns {
@@ -90,20 +90,20 @@ proof fn turns_stay_clear(turns: [Turn], limits: [Cap], from: Int, shortest: Sho
   } else if last.keep is some(span) {
     added = Shift { id: last.shift.id, span }
     prove kept_in(turns) == kept_in(earlier) + [added]
-    fitting_keeps_clear(kept_in(earlier), added, limits)
+    fitting_keeps_clear(kept_in(earlier), added, caps)
   } else {
     prove kept_in(turns) == kept_in(earlier)
   }
 }
 
-proof fn fitting_keeps_clear(work: [Shift], added: Shift, limits: [Cap]) {
-  require fitting.fits(added.span, work, limits)
-  claim is_clear(added.span, work + [added], limits)
+proof fn fitting_keeps_clear(work: [Shift], added: Shift, caps: [Cap]) {
+  require fitting.fits(added.span, work, caps)
+  claim is_clear(added.span, work + [added], caps)
   claim every part in work {
-    if is_clear(part.span, work, limits) { is_clear(part.span, work + [added], limits) }
+    if is_clear(part.span, work, caps) { is_clear(part.span, work + [added], caps) }
   }
 
-  prove every cap in limits {
+  prove every cap in caps {
     time_at_work(work + [added], cap.window.start, cap.window.end)
       == time_at_work(work, cap.window.start, cap.window.end)
         + timeline.minutes_of(added.span, cap.window.start, cap.window.end)
@@ -121,9 +121,9 @@ proof fn free_time_is_added(work: [Shift], added: Shift, from: Int, to: Int) {
   if from < to { free_time_is_added(work, added, from, to - 1) }
 }
 
-proof fn clear_in_any_order(span: Span, work: [Shift], sorted: [Shift], limits: [Cap]) {
-  require is_clear(span, work, limits), is_permutation(sorted, work)
-  claim is_clear(span, sorted, limits)
+proof fn clear_in_any_order(span: Span, work: [Shift], sorted: [Shift], caps: [Cap]) {
+  require is_clear(span, work, caps), is_permutation(sorted, work)
+  claim is_clear(span, sorted, caps)
 }
 
 proof fn clear_is_unmarked(rulebook: Rulebook, work: [Shift], span: Span) {

@@ -26,42 +26,45 @@ pub proof fn trims_keep_the_most(rulebook: Rulebook, shifts: [Shift], other: [Sh
   }
 }
 
-spec fn is_full(work: [Shift], limits: [Cap], minute: Int) -> Bool {
-  any cap in limits {
+spec fn is_full(work: [Shift], caps: [Cap], minute: Int) -> Bool {
+  any cap in caps {
     cap.window.has(minute) and time_at_work(work, cap.window.start, minute) >= cap.allowance
   }
 }
 
 // Where `other` has a minute that `kept` lacks, `kept` has filled a cap by then. `other` can't have
 // done more in that cap's window, so the two only have to be compared up to its start.
-proof fn stays_ahead(kept: [Shift], other: [Shift], limits: [Cap], start: Minute, to: Minute) {
-  require are_apart(kept), are_apart(other), is_within_all(other, limits)
+proof fn stays_ahead(kept: [Shift], other: [Shift], caps: [Cap], start: Minute, to: Minute) {
+  require are_apart(kept), are_apart(other), is_within_all(other, caps)
   require every part in kept { start <= part.span.start }
   require every minute: Int {
-    if is_busy(other, minute) and not is_busy(kept, minute) { is_full(kept, limits, minute) }
+    if is_busy(other, minute) and not is_busy(kept, minute) { is_full(kept, caps, minute) }
   }
 
-  claim worked(other, start, to) <= worked(kept, start, to)
+  claim minutes_between(other, start, to) <= minutes_between(kept, start, to)
   decreases to - start
 
   if to <= start { return }
   last = to - 1
   if is_busy(other, last) and not is_busy(kept, last) {
-    prove is_full(kept, limits, last)
-    if limits.first_where(
+    prove is_full(kept, caps, last)
+    if caps.first_where(
       cap => cap.window.has(last) and time_at_work(kept, cap.window.start, last) >= cap.allowance
     ) is some(cap) {
       from = max(start, cap.window.start)
       timeline.counted_once(kept, kept, cap.window.start, last)
-      prove worked(kept, from, to) >= worked(kept, cap.window.start, last)
-      prove worked(other, from, to) <= worked(other, cap.window.start, cap.window.end)
-      prove worked(other, start, to) == worked(other, start, from) + worked(other, from, to)
-      prove worked(kept, start, to) == worked(kept, start, from) + worked(kept, from, to)
-      stays_ahead(kept, other, limits, start, from)
+      prove minutes_between(kept, from, to) >= minutes_between(kept, cap.window.start, last)
+      prove minutes_between(other, from, to)
+        <= minutes_between(other, cap.window.start, cap.window.end)
+      prove minutes_between(other, start, to)
+        == minutes_between(other, start, from) + minutes_between(other, from, to)
+      prove minutes_between(kept, start, to)
+        == minutes_between(kept, start, from) + minutes_between(kept, from, to)
+      stays_ahead(kept, other, caps, start, from)
     }
   } else {
     timeline.one_minute(kept, start, last)
     timeline.one_minute(other, start, last)
-    stays_ahead(kept, other, limits, start, last)
+    stays_ahead(kept, other, caps, start, last)
   }
 }
