@@ -12,8 +12,13 @@ pub const date_and_time_options = csv.RecordOptions { trim_cells: true, unescape
 // Takes the place of a hidden apostrophe. It's a line break, and a Writer writes none of those.
 const stand_in = "\u{2028}"
 
-pub fn is_line_break(c: Char) -> Bool {
+fn is_line_break(c: Char) -> Bool {
   c is '\n' | '\u{b}' | '\u{c}' | '\r' | '\u{85}' | '\u{2028}' | '\u{2029}'
+}
+
+// This is asked of every line that's read and every cell that's written, and most are plain ASCII.
+pub fn has_line_break(text: Str) -> Bool {
+  text.bytes.any(byte => byte is not ' '..='~') and text.chars.any(is_line_break)
 }
 
 // What the csv package guards at the start of a cell.
@@ -47,7 +52,7 @@ pub fn Writer.new(headings: [Text]) -> Writer {
 
 pub fn Writer.write_row(edit self, take row: List<Text>) {
   for edit cell in row {
-    if cell.chars.any(is_line_break) { cell = on_one_line(cell) }
+    if has_line_break(cell) { cell = on_one_line(cell) }
     if after_own_apostrophe(cell) is some(rest) { cell = stand_in + rest }
   }
 

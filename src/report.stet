@@ -166,7 +166,8 @@ pub fn plans_table(workers: [Worker], plans: [Plan]) -> Text? {
 pub fn room_table(workers: [Worker], dates: Dates) -> Text {
   var rows: List<List<Text>> = [["Teen", "Date", "Room", "Open times"]]
   for worker in workers {
-    for (date, room) in worker.room(dates) {
+    for day, room in worker.room(dates) {
+      date = dates.first.plus_days(day) else panic("there's a room for each of the dates")
       open = show_spans(room.open, date, if_none: "-")
       rows.push([worker.name(), show_date(date), clock.format_hours(room.minutes), open])
     }

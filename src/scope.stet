@@ -72,12 +72,9 @@ pub fn Worker.limits(self, dates: Dates) -> List<DayLimits> fails BadInput {
   @staff.rulebook(@member, dates).days
 }
 
-// Returns each of the dates with its room.
-pub fn Worker.room(self, dates: Dates) -> List<(Date, Room)> fails BadInput {
-  rules = @staff.rulebook(@member, dates)
-  var rooms = List<(Date, Room)>()
-  for i, found in take rules.room(@sheet.shifts) { rooms.push((rules.days[i].date, found)) }
-  rooms
+// Returns the room on each of the dates, in order.
+pub fn Worker.room(self, dates: Dates) -> List<Room> fails BadInput {
+  @staff.rulebook(@member, dates).room(@sheet.shifts)
 }
 
 pub fn Worker.violations(self) -> List<Violation> {
@@ -107,8 +104,8 @@ pub fn Worker.trimmed(self) -> List<Shift> {
 pub fn Worker.suggestions(self) -> List<Suggestion> {
   claim every suggestion in result { @may_list(suggestion.id) }
 
-  // `trimmed` has none of the other employers' shifts, so they'd all seem to be dropped.
-  @narrow(suggestions.from_trim(@sheet, @trimmed()), suggestion => suggestion.id)
+  kept = @ask(rules => rules.trim(@sheet.shifts)) else return []
+  @narrow(suggestions.from_trim(@sheet, kept), suggestion => suggestion.id)
 }
 
 pub fn plan_each(workers: [Worker], from: Date, shortest: Shortest) -> List<Plan> {

@@ -162,7 +162,7 @@ fn refuse_line_breaks(text: Str) fails BadInput {
 
 // A line that's wrong in another way is left for the reader, which says how.
 fn has_broken_cell(line: Str) -> Bool {
-  has_break = line.chars.any(cells.is_line_break)
+  has_break = cells.has_line_break(line)
   if has_break or line.has('"') {
     _ = csv.rows(line, ',') catch e { return e.kind is :unclosed_quote }
   }
