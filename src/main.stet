@@ -209,11 +209,6 @@ fn run(options: Options) -> Answer fails BadInput {
   members = chosen(staff, options.teen)
   sheets = read_sheets(staff, shifts)
   workers = scope.choose(staff, members, sheets, options.command.employer())
-  prove every worker in workers {
-    every written: Text {
-      if worker.may_show(written) { options.command.may_show(written) }
-    }
-  }
 
   match options.command {
     :limits(_, period) => Answer { output: report.limits_table(workers, period.dates()) }

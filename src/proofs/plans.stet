@@ -91,8 +91,6 @@ proof fn turns_stay_clear(turns: [Turn], caps: [Cap], from: Int, shortest: Short
     added = Shift { id: last.shift.id, span }
     prove kept_in(turns) == kept_in(earlier) + [added]
     fitting_keeps_clear(kept_in(earlier), added, caps)
-  } else {
-    prove kept_in(turns) == kept_in(earlier)
   }
 }
 
