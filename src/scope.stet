@@ -57,6 +57,13 @@ pub fn choose(
   employer_name: Text?,
 ) -> List<Worker> fails BadInput {
   require every member in members { member < staff.members.size }
+  claim if succeeds { result.map(worker => worker.member) == members }
+  claim if succeeds {
+    every worker in result {
+      identical(worker.staff, staff) and identical(sheets.get(worker.member), some(worker.sheet))
+    }
+  }
+
   claim if succeeds and employer_name is some(name) {
     every worker in result { worker.employer is some(only) and only.is_named(name) }
   }
